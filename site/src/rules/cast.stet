@@ -1,0 +1,150 @@
+// Who holds each part, and how much of each person the photograph shows as a result.
+import ./parts { Misfit, Part, misfit, suits }
+import ./people { Person }
+
+// There's one holder for each part, so a part can't be shared or left with nobody.
+pub type Cast { holders: List<Person> }
+  claim @holders.size == Part.all.size
+  claim every part: Part { suits(@holders[Int(part)], part) }
+
+  // Nobody plays two parts in one anecdote.
+  claim every part: Part {
+    every other: Part {
+      if part != other and part.anecdote == other.anecdote {
+        @holders[Int(part)] != @holders[Int(other)]
+      }
+    }
+  }
+
+  // Parts pass only to strangers, and never from one real sibling to another.
+  claim every part: Part {
+    @holders[Int(part)] == part.sibling or @holders[Int(part)].is_stranger
+  }
+
+// The stories as they really happened.
+pub fn Cast.new() -> Cast {
+  claim every part: Part { result.holder(part) == part.sibling }
+
+  Cast { holders: Part.all.map(part => part.sibling) }
+}
+
+pub fn Cast.holder(self, part: Part) -> Person { @holders[Int(part)] }
+
+// A person's parts, in the album's order.
+pub fn Cast.parts_of(self, person: Person) -> List<Part> {
+  claim every part: Part { result.has(part) == (@holder(part) == person) }
+
+  Part.all.filter(part => @holder(part) == person)
+}
+
+pub fn Cast.share(self, person: Person) -> Int {
+  claim (result > 0) == (any part: Part { @holder(part) == person })
+
+  Part.all.count(part => @holder(part) == person)
+}
+
+pub type Obstacle = not_a_stranger | kept_by(Person) | unsuited(Misfit) | already_in(Part)
+
+// Says what stops a person from taking over a part, or none if nothing does.
+pub fn Cast.obstacle(self, part: Part, person: Person) -> Obstacle? {
+  spec is_in_anecdote = any other: Part {
+    other.anecdote == part.anecdote and @holder(other) == person
+  }
+
+  spec is_on_offer = person.is_stranger and not @holder(part).is_stranger
+  claim (result is none) == (is_on_offer and suits(person, part) and not is_in_anecdote)
+
+  if not person.is_stranger { return :not_a_stranger }
+  if @holder(part).is_stranger { return :kept_by(@holder(part)) }
+  if misfit(person, part) is some(reason) { return :unsuited(reason) }
+  played =
+    Part.all.first_where(other => other.anecdote == part.anecdote and @holder(other) == person)
+  played.map(other => Obstacle.already_in(other))
+}
+
+// Returns false, and changes nothing, if there's an obstacle.
+pub fn Cast.give(edit self, part: Part, stranger: Person) -> Bool {
+  claim result == (old @obstacle(part, stranger) is none)
+  claim if result { @holder(part) == stranger } else { identical(self, old self) }
+  claim every other: Part { other == part or @holder(other) == (old self).holder(other) }
+
+  if @obstacle(part, stranger) is not none { return false }
+  @holders[Int(part)] = stranger
+  true
+}
+
+// Returns a part to the sibling who really played it.
+pub fn Cast.restore(edit self, part: Part) {
+  claim @holder(part) == part.sibling
+  claim every other: Part { other == part or @holder(other) == (old self).holder(other) }
+
+  proof siblings_played_apart()
+  @holders[Int(part)] = part.sibling
+}
+
+// The cast as it would be if this stranger had never come.
+pub fn Cast.without(self, stranger: Person) -> Cast {
+  claim every part: Part {
+    result.holder(part) == if @holder(part) == stranger { part.sibling } else { @holder(part) }
+  }
+
+  var cast = self
+  for at, part in Part.all {
+    invariant every other: Part {
+      is_restored = Int(other) < at and @holder(other) == stranger
+      cast.holder(other) == if is_restored { other.sibling } else { @holder(other) }
+    }
+
+    if @holder(part) == stranger { cast.restore(part) }
+  }
+
+  cast
+}
+
+// How solid someone looks, in percent. Even one part keeps a person plain to see.
+pub fn Cast.presence(self, person: Person) -> Int {
+  claim 0 <= result <= 100
+  claim (result == 0) == (every part: Part { @holder(part) != person })
+  claim every part: Part {
+    if @holder(part) == person { result >= 28 }
+  }
+
+  share = @share(person)
+  if share == 0 { 0 } else if person.is_stranger { 100 } else { min(19 + 9 * share, 100) }
+}
+
+// Everyone who is still in the family.
+pub fn Cast.remaining(self) -> List<Person> {
+  claim every person: Person {
+    result.has(person) == (any part: Part { @holder(part) == person })
+  }
+
+  Person.all.filter(person => @share(person) > 0)
+}
+
+// Each part that a sibling loses leaves them fainter.
+pub proof fn siblings_fade(before: Cast, after: Cast, sibling: Person) {
+  require not sibling.is_stranger and after.share(sibling) < before.share(sibling)
+  claim after.presence(sibling) < before.presence(sibling)
+
+  before.never_gains(sibling, Part.all)
+  prove Part.all.count(part => part.sibling == sibling) == 9 by { cases sibling }
+}
+
+proof fn Cast.never_gains(self, sibling: Person, parts: [Part]) {
+  require not sibling.is_stranger
+  claim parts.count(part => @holder(part) == sibling)
+    <= parts.count(part => part.sibling == sibling)
+
+  if parts.size > 0 { @never_gains(sibling, parts[1..]) }
+}
+
+// A part can always go back, since its sibling has no other part in that anecdote.
+proof fn siblings_played_apart() {
+  claim every part: Part { not part.sibling.is_stranger and suits(part.sibling, part) }
+  claim every part: Part {
+    every other: Part {
+      if part != other and part.anecdote == other.anecdote { part.sibling != other.sibling }
+    }
+  }
+}
