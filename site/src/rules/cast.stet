@@ -88,7 +88,7 @@ pub fn Cast.without(self, stranger: Person) -> Cast {
     result.holder(part) == if @holder(part) == stranger { part.sibling } else { @holder(part) }
   }
 
-  var cast = self
+  var cast = copy self
   for at, part in Part.all {
     invariant every other: Part {
       is_restored = Int(other) < at and @holder(other) == stranger
@@ -145,6 +145,31 @@ proof fn siblings_played_apart() {
   claim every part: Part {
     every other: Part {
       if part != other and part.anecdote == other.anecdote { part.sibling != other.sibling }
+    }
+  }
+}
+
+// A stranger's share is unchanged by what happens to other people's parts.
+pub proof fn other_shares_stay(before: Cast, after: Cast, mover: Person) {
+  require every part: Part {
+    before.holder(part) == after.holder(part)
+      or (before.holder(part) == mover and not after.holder(part).is_stranger)
+      or (after.holder(part) == mover and not before.holder(part).is_stranger)
+  }
+
+  claim every person: Person {
+    if person.is_stranger and person != mover { after.share(person) == before.share(person) }
+  }
+
+  prove every person: Person {
+    if person.is_stranger and person != mover { after.share(person) == before.share(person) }
+  } by {
+    if person.is_stranger and person != mover {
+      count_same(
+        Part.all,
+        part => after.holder(part) == person,
+        part => before.holder(part) == person,
+      )
     }
   }
 }

@@ -1,0 +1,118 @@
+// The week: a stranger each morning, your answer by evening, and the reunion on Sunday.
+import ./cast { Cast, other_shares_stay }
+import ./parts { Part }
+import ./people { Person }
+
+// `asks` is the fewest parts that the day's stranger can live on.
+pub table Day | called: Str | stranger: Person | asks: Int {
+  monday      | "Monday"    | :felix           | 3
+  tuesday     | "Tuesday"   | :nell            | 4
+  wednesday   | "Wednesday" | :gus             | 5
+  thursday    | "Thursday"  | :iris            | 6
+  friday      | "Friday"    | :otto            | 7
+  saturday    | "Saturday"  | :vera            | 8
+}
+
+pub type Hour = prologue | morning(Day) | evening(Day) | reunion
+
+pub fn Hour.has_met(self, day: Day) -> Bool {
+  match self {
+    :prologue => false
+    :morning(today) | :evening(today) => Int(day) <= Int(today)
+    :reunion => true
+  }
+}
+
+pub fn Hour.has_answered(self, day: Day) -> Bool { @has_met(day) and self != :morning(day) }
+
+// The parts that today's stranger is trying on are in the cast already, so a morning's
+// experiments keep the same rules as everything else.
+pub type Week { pub readonly cast: Cast = Cast(), pub readonly hour: Hour = :prologue }
+  claim every day: Day { @hour.has_met(day) or @cast.share(day.stranger) == 0 }
+
+  // A stranger who has been answered has either nothing, or all that they asked for.
+  claim every day: Day {
+    share = @cast.share(day.stranger)
+    if @hour.has_answered(day) { share == 0 or share >= day.asks }
+  }
+
+pub fn Week.new() -> Week { Week {} }
+
+// The day whose stranger is waiting for an answer.
+pub fn Week.asking(self) -> Day? {
+  if @hour is :morning(day) { day } else { none }
+}
+
+pub fn Week.give(edit self, part: Part) {
+  claim @hour == old @hour
+  claim every other: Part {
+    other == part or @cast.holder(other) == (old @cast).holder(other)
+  }
+
+  day = @asking() else return
+  _ = @cast.give(part, day.stranger)
+  proof other_shares_stay(old @cast, @cast, day.stranger)
+}
+
+// Only today's stranger gives anything back. Earlier ones keep what they were given.
+pub fn Week.take_back(edit self, part: Part) {
+  claim @hour == old @hour
+  claim every other: Part {
+    other == part or @cast.holder(other) == (old @cast).holder(other)
+  }
+
+  day = @asking() else return
+  if @cast.holder(part) == day.stranger { @cast.restore(part) }
+  proof other_shares_stay(old @cast, @cast, day.stranger)
+}
+
+pub fn Week.can_welcome(self) -> Bool {
+  @hour is :morning(day) and @cast.share(day.stranger) >= day.asks
+}
+
+pub fn Week.welcome(edit self) {
+  claim identical(@cast, old @cast)
+  claim if old @hour is :morning(day) {
+    @hour == if @cast.share(day.stranger) >= day.asks { Hour.evening(day) } else { old @hour }
+  }
+
+  if @asking() is some(day) and @can_welcome() { @hour = :evening(day) }
+}
+
+// Whatever the stranger was trying on goes back to the siblings.
+pub fn Week.turn_away(edit self) {
+  claim if old @hour is :morning(day) {
+    @hour == :evening(day) and every part: Part {
+      holder = (old @cast).holder(part)
+      @cast.holder(part) == if holder == day.stranger { part.sibling } else { holder }
+    }
+  }
+
+  day = @asking() else return
+  @cast = @cast.without(day.stranger)
+  proof other_shares_stay(old @cast, @cast, day.stranger)
+  @hour = :evening(day)
+}
+
+// An answer can be changed until you've slept on it.
+pub fn Week.reconsider(edit self) {
+  claim identical(@cast, old @cast)
+
+  if @hour is :evening(day) { @hour = :morning(day) }
+}
+
+pub fn Week.sleep(edit self) {
+  claim identical(@cast, old @cast)
+
+  @hour = match @hour {
+    :prologue => :morning(:monday)
+    :evening(day) => if Day.all.get(Int(day) + 1) is some(next) { :morning(next) } else { :reunion }
+    :morning(_) | :reunion => @hour
+  }
+}
+
+pub fn Week.turned_away(self) -> List<Person> {
+  Day.all
+    .filter(day => @hour.has_answered(day) and @cast.share(day.stranger) == 0)
+    .map(day => day.stranger)
+}

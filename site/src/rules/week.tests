@@ -1,0 +1,59 @@
+import ./parts { misfit }
+
+fn monday_with(gifts: [Part]) -> Week {
+  var week = Week()
+  week.sleep()
+  for part in gifts { week.give(part) }
+  week
+}
+
+test "a stranger can't be welcomed with too few parts, or slept on without an answer" {
+  var week = monday_with([:drove, :cooked])
+  week.welcome()
+  week.sleep()
+  expect week.hour == :morning(:monday)
+  week.give(:broke_window)
+  week.welcome()
+  expect week.hour == :evening(:monday) and week.turned_away().is_empty()
+}
+
+test "turning a stranger away returns their parts" {
+  var week = monday_with([:drove, :cooked, :lit_fuse])
+  expect week.turned_away().is_empty()
+  week.turn_away()
+  expect week.cast == Cast() and week.turned_away() == [Person.felix]
+}
+
+test "an answer can be changed that evening, but not the next day" {
+  var week = monday_with([:drove, :cooked, :lit_fuse])
+  week.welcome()
+  week.take_back(:drove)
+  expect week.cast.holder(:drove) == :felix
+  week.reconsider()
+  week.take_back(:drove)
+  expect week.cast.holder(:drove) == :ruth
+  week.give(:left_gate)
+  week.welcome()
+  week.sleep()
+  week.reconsider()
+  week.take_back(:cooked)
+  week.turn_away()
+  expect week.hour == :evening(:tuesday)
+  expect week.cast.parts_of(:felix) == [Part.left_gate, :lit_fuse, :cooked]
+}
+
+test "six answers lead to the reunion" {
+  var week = monday_with([])
+  for day in Day.all {
+    expect week.asking() == some(day)
+    week.turn_away()
+    week.sleep()
+  }
+
+  expect week.hour == :reunion and week.turned_away().size == 6
+}
+
+test "every stranger suits enough anecdotes to be welcomed" (day: Day) {
+  suited = Part.all.filter(part => misfit(day.stranger, part) is none)
+  expect Set.of(suited.map(part => part.anecdote)).size > day.asks
+}
