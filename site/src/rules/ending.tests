@@ -1,0 +1,18 @@
+import ./plays { play_to }
+import ./week { Day }
+
+test "every ending can be reached" (ending: Ending) {
+  week = play_to(ending)
+  expect week.hour == :reunion
+  expect ending_of(week.cast) == ending
+}
+
+test "only siblings with no parts have vanished" {
+  expect vanished(play_to(:room_for_all).cast).is_empty()
+  expect vanished(play_to(:spare_chair).cast) == [Person.ruth]
+  expect vanished(play_to(:cuckoos).cast) == siblings
+}
+
+test "all six strangers together leave too few parts for four siblings" {
+  expect 36 - Day.all.sum(day => day.asks) < siblings.size
+}

@@ -1,0 +1,51 @@
+// A way through the week to each ending, for the tests of the rules and of the page.
+import ./ending { Ending }
+import ./parts { Part }
+import ./week { Day, Week }
+
+// The parts to give on a day. With none, that day's stranger is turned away.
+pub table gifts(ending: Ending, day: Day) -> List<Part> {
+  :much_the_same | :monday    => [:broke_window, :left_gate, :drove]
+  :scapegoat     | :monday    => [:not_picked, :held_baby, :left_gate, :drove, :lit_fuse, :crossed_ice]
+  :scapegoat     | :tuesday   => [:carried_home, :left_behind, :ran_for_help, :not_woken, :not_told]
+  :spare_chair   | :wednesday => [
+    :bowled, :held_baby, :climbed_tower, :drove, :wrote_letter, :found_comet, :cooked,
+    :signed_forms, :took_boat,
+  ]
+  :room_for_all  | :monday    => [
+    :not_picked, :held_baby, :left_gate, :commentated, :wrote_letter, :gave_speech, :walked_out,
+    :signed_forms,
+  ]
+  :room_for_all  | :tuesday   => [
+    :baby, :carried_home, :measured_snow, :built_rocket, :ran_for_help, :not_woken,
+    :fixed_fountain, :not_told, :read_notebook,
+  ]
+  :cuckoos       | :monday    => [:bowled, :lit_fuse, :kept_spoonful]
+  :cuckoos       | :tuesday   => [:measured_snow, :wore_cosy, :not_told, :took_boat]
+  :cuckoos       | :wednesday => [
+    :held_baby, :climbed_tower, :drove, :crossed_ice, :found_comet, :gave_speech, :signed_forms,
+  ]
+  :cuckoos       | :thursday  => [
+    :broke_window, :said_word, :left_gate, :left_behind, :built_rocket, :wrote_letter, :danced,
+  ]
+  :cuckoos       | :friday    => [
+    :baby, :carried_home, :sang, :ran_for_help, :had_blankets, :fixed_fountain, :walked_out,
+  ]
+  :cuckoos       | :saturday  => [
+    :not_picked, :saved_fish, :nursed_lamb, :commentated, :not_woken, :cooked, :shaved_dad,
+    :read_notebook,
+  ]
+  _              | _          => []
+}
+
+pub fn play_to(ending: Ending) -> Week {
+  var week = Week()
+  week.sleep()
+  for day in Day.all {
+    for part in gifts(ending, day) { week.give(part) }
+    if gifts(ending, day).is_empty() { week.turn_away() } else { week.welcome() }
+    week.sleep()
+  }
+
+  week
+}
