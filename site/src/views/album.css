@@ -1,0 +1,31 @@
+.story { padding: 1.5rem 1.75rem; scroll-margin-top: 5.5rem; }
+.story > header { display: flex; align-items: center; gap: 1.75rem; margin-bottom: 1.25rem; }
+.story h3 { margin: .1rem 0 .5rem; font-size: 1.7rem; line-height: 1.15; }
+
+.passage {
+  display: flex;
+  align-items: center;
+  justify-content: space-between;
+  gap: .5rem 1.25rem;
+  padding: .7rem 0;
+  border-top: 1px solid var(--rule);
+}
+
+.billing { display: flex; flex-wrap: wrap; align-items: center; gap: .1rem .6rem; margin-bottom: .2rem; }
+.role { font: 600 .82rem var(--font-sans); color: var(--faint-ink); }
+.ages { font: .78rem var(--font-sans); color: var(--faint-ink); }
+.closing { padding-top: .8rem; border-top: 1px solid var(--rule); }
+
+/* A rewritten passage is in fresh ballpoint, and appears as if it were being written. */
+.retold .telling { color: var(--ballpoint); font-style: italic; animation: write .9s ease-out; }
+.retold del { color: var(--faint-ink); font-style: normal; }
+
+@keyframes write {
+  from { clip-path: inset(0 100% 0 0); }
+  to { clip-path: inset(0); }
+}
+
+@media (max-width: 600px) {
+  .story { padding: 1.1rem; }
+  .story > header, .passage { flex-direction: column; align-items: stretch; }
+}

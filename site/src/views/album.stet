@@ -1,0 +1,45 @@
+// The album: a page for each anecdote, told with whoever holds its parts now.
+import ../game
+import ../rules/parts { Anecdote, Part }
+import ../words/anecdotes { closing, opening, role, telling }
+import ./labels { Name, StreakTag }
+
+pub view Album() {
+  for anecdote in Anecdote.all { <Story anecdote={anecdote}/> }
+}
+
+view Story(anecdote: Anecdote) {
+  <article class="story paper" id="story-{anecdote.name}">
+    <header>
+      <div>
+        <p class="eyebrow">{anecdote.year}</p>
+        <h3>{anecdote.title}</h3>
+        <p>{opening(anecdote)}</p>
+      </div>
+    </header>
+    for part in anecdote.parts() { <Passage part={part}/> }
+    <p class="closing">{closing(anecdote)}</p>
+  </article>
+}
+
+view Passage(part: Part) {
+  holder = game.cast.holder(part)
+  text = telling(part, holder)
+  (before, after) = text.cut_text(holder.called)
+
+  <div class="passage" id="part-{part.name}" class.retold={holder.is_stranger}>
+    <div>
+      <p class="billing">
+        <span class="role">{role(part)}</span>
+        <StreakTag streak={part.streak}/>
+        <span class="ages">"ages {part.youngest}–{part.oldest}"</span>
+      </p>
+      <p class="telling" key={holder}>
+        {before}
+        if holder.is_stranger { <del>{part.sibling.called}</del> " " }
+        <Name person={holder}/>
+        {after else ""}
+      </p>
+    </div>
+  </div>
+}
