@@ -1,15 +1,19 @@
 import ./art/portrait { Portrait }
 import ./game
 import ./views/album { Album }
+import ./views/diary { Diary }
+import ./views/offer { AnswerBar }
 
 view Page() {
-  <div class="room light">
+  <div class="room light" id="top">
     <header class="masthead"><h1>"Room in the Photograph"</h1></header>
     <main class="desk">
       <div class="mantel">
-        <div class="print"><Portrait cast={game.cast} newcomer={none}/></div>
+        <div class="print"><Portrait cast={game.cast} newcomer={game.newcomer}/></div>
+        <Diary/>
       </div>
       <section class="pages" aria-label="The album"><Album/></section>
+      if game.hour is :morning(day) { <AnswerBar day={day}/> }
     </main>
   </div>
 }

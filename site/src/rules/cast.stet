@@ -110,7 +110,8 @@ pub fn Cast.presence(self, person: Person) -> Int {
   }
 
   share = @share(person)
-  if share == 0 { 0 } else if person.is_stranger { 100 } else { min(19 + 9 * share, 100) }
+  if share == 0 { return 0 }
+  min(if person.is_stranger { 55 + 15 * share } else { 19 + 9 * share }, 100)
 }
 
 // Everyone who is still in the family.

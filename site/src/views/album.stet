@@ -3,6 +3,7 @@ import ../game
 import ../rules/parts { Anecdote, Part }
 import ../words/anecdotes { closing, opening, role, telling }
 import ./labels { Name, StreakTag }
+import ./offer { GiftButton }
 
 pub view Album() {
   for anecdote in Anecdote.all { <Story anecdote={anecdote}/> }
@@ -41,5 +42,6 @@ view Passage(part: Part) {
         {after else ""}
       </p>
     </div>
+    if game.newcomer is some(stranger) { <GiftButton part={part} stranger={stranger}/> }
   </div>
 }

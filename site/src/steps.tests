@@ -1,0 +1,26 @@
+// Steps that the page's tests share.
+import test_tabs { BrowserTab, css, open_tab }
+import ./rules/parts { Part }
+
+pub fn open_monday() -> BrowserTab {
+  tab = open_tab("/")
+  tab.click("Go to bed")
+  tab
+}
+
+// Presses each part's button in the album, which gives the part or takes it back.
+pub fn press_parts(tab: BrowserTab, parts: [Part]) {
+  for part in parts { tab.click(css("#part-{part.name} button")) }
+}
+
+pub fn turn_away(tab: BrowserTab, days: Int) {
+  for _ in 0..days {
+    tab.click(css(".choices button:first-child"))
+    tab.click("Go to bed")
+  }
+}
+
+// How solid someone is in the photograph.
+pub fn opacity(tab: BrowserTab, name: Str) -> Text? {
+  tab.attribute(css(".sitter[data-person={name}]"), "opacity")
+}

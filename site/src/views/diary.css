@@ -1,0 +1,19 @@
+.diary { display: grid; gap: .5rem; padding: 1.1rem 1.4rem; outline: none; }
+h2 { margin-top: -.35rem; font-size: 1.5rem; line-height: 1.15; }
+
+blockquote {
+  margin: 0;
+  padding: 0 0 0 .9rem;
+  border-left: 2px solid var(--rule);
+  color: var(--ballpoint);
+  font-style: italic;
+}
+
+cite { color: var(--ink); font-style: normal; white-space: nowrap; }
+footer { display: flex; flex-wrap: wrap; align-items: center; gap: .6rem; margin-top: .25rem; }
+footer, small { font-family: var(--font-sans); }
+small { color: var(--faint-ink); font-size: .8rem; }
+
+.news { margin: 0; padding: 0; list-style: none; font: .88rem/1.5 var(--font-sans); }
+.news li { margin: 0; }
+.grave { color: #a01818; font-weight: 700; }

@@ -1,0 +1,81 @@
+// Your diary, which says where the week has got to.
+import ../game
+import ../rules/people { Person }
+import ../rules/week { Day }
+import ../words/news { news }
+import ../words/strangers { after_refusal, after_welcome, arrival, headline, plea }
+import ./labels { Name }
+
+pub view Diary() {
+  <section class="diary paper" id="diary" tabindex="-1" aria-label="Your diary">
+    match game.hour {
+      :prologue => <Prologue/>
+      :morning(day) => <Morning day={day}/>
+      :evening(day) => <Evening day={day}/>
+      :reunion => <h2>"The reunion"</h2>
+    }
+  </section>
+}
+
+view Prologue() {
+  <p class="eyebrow">"Sunday night, 2003"</p>
+  <h2>"Mum turns seventy in a week"</h2>
+  <p>
+    "Everyone is coming, and I’m dreading it. "
+    <Name person={:ruth}/> " can’t sit down, "
+    <Name person={:danny}/> " won’t take his coat off, nobody hears "
+    <Name person={:josie}/> ", and "
+    <Name person={:kit}/> " is thirty-one and can’t boil an egg. It’s all in the album: "
+    "you’re handed a part at seven and you play it for life. I only ever held the camera."
+  </p>
+  <p>"If there had been more of us, it might have gone round more fairly."</p>
+  <footer><BedButton/></footer>
+}
+
+view Morning(day: Day) {
+  stranger = day.stranger
+  years = if stranger.died is some(died) {
+    "{stranger.born}–{died}"
+  } else {
+    "born {stranger.born}"
+  }
+
+  <p class="eyebrow">"{day.called} morning"</p>
+  <h2>{headline(day)}</h2>
+  <p>{arrival(day)}</p>
+  <blockquote>{plea(day)} " " <cite>"— " <Name person={stranger}/> ", {years}"</cite></blockquote>
+}
+
+view Evening(day: Day) {
+  is_welcome = game.cast.share(day.stranger) > 0
+
+  <p class="eyebrow">"{day.called} night"</p>
+  if is_welcome {
+    <h2>"There has always been {day.stranger.called}"</h2>
+    <p>{after_welcome(day)}</p>
+    <Bulletin stranger={day.stranger}/>
+  } else {
+    <h2>"There never was any {day.stranger.called}"</h2>
+    <p>{after_refusal(day)}</p>
+  }
+  <footer>
+    <BedButton/>
+    <button on.click={game.reconsider()}>"Think again"</button>
+    <small>"Once you sleep on it, it’s for good."</small>
+  </footer>
+}
+
+// Sleep can't be undone, so the second half of a double click on some other button doesn't count.
+view BedButton() {
+  <button class="primary" on.click={if event.click_count < 2 { game.go_to_bed() }}>
+    "Go to bed"
+  </button>
+}
+
+pub view Bulletin(stranger: Person) {
+  <ul class="news">
+    for item in news(game.cast, stranger) {
+      <li class.grave={item.is_grave}><Name person={item.person}/> " {item.text}."</li>
+    }
+  </ul>
+}

@@ -1,0 +1,44 @@
+.gift, .excuse { flex: none; width: 8.2rem; font-family: var(--font-sans); }
+.gift { border-color: var(--ballpoint); background: none; color: var(--ballpoint); }
+.gift:hover { background: #24408e1a; }
+.gift.given { background: var(--ballpoint); color: #fff; }
+.excuse { color: var(--faint-ink); font-size: .76rem; line-height: 1.25; text-align: center; }
+
+.answer {
+  position: fixed;
+  inset: auto 0 0;
+  z-index: 3;
+  display: flex;
+  align-items: center;
+  gap: .4rem 1.75rem;
+  min-height: 4.6rem;
+  padding: .5rem max(2.5vw, 50vw - 41.5rem);
+  border-radius: 0;
+  background: #fffaf0;
+  box-shadow: 0 -3px 18px #0007;
+  font-family: var(--font-sans);
+}
+
+.tally { flex: none; min-width: 9.5rem; font-size: .92rem; font-weight: 600; }
+.slots { display: flex; gap: 3px; margin-bottom: .2rem; }
+.slots i { width: .85rem; height: 1.05rem; border: 1px dashed var(--faint-ink); transition: background .3s; }
+.slots .filled { border: 1px solid var(--ballpoint); background: var(--ballpoint); }
+.outlook { flex: 1; }
+.outlook :global(.news) { display: flex; flex-wrap: wrap; gap: 0 .9rem; font-size: .84rem; line-height: 1.35; }
+.hint { color: var(--faint-ink); font-size: .9rem; }
+.choices { display: flex; flex: none; gap: .5rem; }
+
+@media (max-width: 900px) {
+  .answer { flex-wrap: wrap; justify-content: space-between; gap: .35rem .5rem; padding: .5rem .75rem; }
+  .outlook { flex-basis: 100%; order: -1; }
+  .outlook :global(.news), .hint { font-size: .76rem; }
+  .tally { min-width: 0; font-size: .76rem; }
+  .slots { gap: 2px; }
+  .slots i { width: .45rem; height: .7rem; }
+  .choices button { padding-inline: .55rem; font-size: .82rem; }
+}
+
+@media (max-width: 600px) {
+  .gift, .excuse { width: auto; }
+  .excuse { text-align: left; }
+}

@@ -1,0 +1,65 @@
+// The morning's controls: a button on each part, and the bar where you give your answer.
+import ../game
+import ../rules/parts { Part }
+import ../rules/people { Person }
+import ../rules/week { Day }
+import ../words/anecdotes { role }
+import ../words/news { excuse }
+import ../words/voice { fit }
+import ./diary { Bulletin }
+
+// Giving and giving back share one button, so that it keeps the focus.
+pub view GiftButton(part: Part, stranger: Person) {
+  is_given = game.cast.holder(part) == stranger
+
+  if not is_given and game.cast.obstacle(part, stranger) is some(obstacle) {
+    <span class="excuse">{excuse(obstacle, stranger)}</span>
+    return
+  }
+
+  label = if is_given { "Back to {part.sibling.called}" } else { "Give to {stranger.called}" }
+
+  <button
+    class="gift small"
+    class.given={is_given}
+    aria-label="{label}: {role(part)}"
+    on.click={if is_given { game.take_back(part) } else { game.give(part) }}
+  >
+    {label}
+  </button>
+}
+
+pub view AnswerBar(day: Day) {
+  stranger = day.stranger
+  share = game.cast.share(stranger)
+
+  <section class="answer paper" aria-label="Your answer">
+    <div class="tally">
+      <div class="slots" aria-hidden="true">
+        for slot in 0..max(share, day.asks) { <i class.filled={slot < share}></i> }
+      </div>
+      <p>{tally(day, share)}</p>
+    </div>
+    <div class="outlook" role="status">
+      if share == 0 {
+        <p class="hint">
+          {fit("Find parts in the album that suit [his] age, or turn [him] away.", stranger)}
+        </p>
+      } else {
+        <Bulletin stranger={stranger}/>
+      }
+    </div>
+    <div class="choices">
+      <button on.click={game.turn_away()}>{fit("Turn [him] away", stranger)}</button>
+      <button class="primary" disabled={not game.week.can_welcome()} on.click={game.welcome()}>
+        "Welcome {stranger.called}"
+      </button>
+    </div>
+  </section>
+}
+
+fn tally(day: Day, share: Int) -> Text {
+  name = day.stranger.called
+  if share == 0 { return "{name} needs {day.asks} parts" }
+  if share < day.asks { "{name} needs {day.asks - share} more" } else { "{name} has {share} parts" }
+}

@@ -1,0 +1,84 @@
+import test_tabs { css }
+import ../steps { opacity, open_monday, press_parts, turn_away }
+
+with test_tabs
+
+test "giving a part rewrites the story and fades the sibling, and giving it back mends both" {
+  tab = open_monday()
+  tab.click("Give to Felix: the one who drove")
+  expect tab.has_text(css("#part-drove"), "Felix drove, at 17, with his harmonica")
+  expect tab.texts(css("#part-drove del")) == ["Ruth"]
+  expect opacity(tab, "ruth") == "91%" and opacity(tab, "danny") == "100%"
+  expect opacity(tab, "felix") == "70%"
+  expect tab.is_focused("Back to Ruth: the one who drove")
+  tab.click("Back to Ruth: the one who drove")
+  expect tab.has_text(css("#part-drove"), "So Ruth drove, at 19")
+  expect opacity(tab, "ruth") == "100%"
+}
+
+test "a stranger can be welcomed only with enough parts" {
+  tab = open_monday()
+  expect tab.texts(css(".tally")) == ["Felix needs 3 parts"]
+  press_parts(tab, [:drove, :cooked])
+  expect tab.texts(css(".tally")) == ["Felix needs 1 more"] and tab.is_disabled("Welcome Felix")
+  expect tab.count(css(".slots i")) == 3 and tab.count(css(".slots .filled")) == 2
+  press_parts(tab, [:lit_fuse, :left_gate])
+  expect tab.texts(css(".tally")) == ["Felix has 4 parts"]
+  tab.click("Welcome Felix")
+  expect tab.is_visible("There has always been Felix") and tab.count(css(".gift")) == 0
+}
+
+test "the bar says what the gifts will make of everyone" {
+  tab = open_monday()
+  press_parts(tab, [:drove, :cooked, :broke_window])
+  expect tab.texts(css(".news li")) == [
+    "Ruth becomes the daredevil, with 7 parts left.",
+    "Danny is still the black sheep, with 8 parts left.",
+    "Felix becomes the responsible one.",
+  ]
+}
+
+test "a part that can't be given says why" {
+  tab = open_monday()
+  press_parts(tab, [:bowled, :drove, :cooked])
+  expect tab.texts(css("#part-baby .excuse")) == ["Felix was 10, too old"]
+  expect tab.texts(css("#part-broke_window .excuse")) == ["Felix is already in this story"]
+  tab.click("Welcome Felix")
+  tab.click("Go to bed")
+  expect tab.texts(css("#part-drove .excuse")) == ["Felix won’t give it up"]
+  expect tab.texts(css("#part-not_picked .excuse")) == ["Nell wasn’t born yet"]
+  expect tab.texts(css("#part-said_word .excuse")) == ["Nell was only a baby"]
+  expect tab.texts(css("#part-left_gate .excuse")) == ["Nell was 5, too young"]
+  turn_away(tab, 2)
+  expect tab.texts(css("#part-walked_out .excuse")) == ["Iris died in 1989"]
+}
+
+test "turning a stranger away halfway through leaves no trace of them" {
+  tab = open_monday()
+  press_parts(tab, [:drove, :cooked])
+  expect tab.count(css(".retold")) == 2 and tab.count(css(".sitter")) == 5
+  tab.click("Turn him away")
+  expect tab.is_visible("There never was any Felix")
+  expect tab.count(css(".retold")) == 0 and tab.count(css(".sitter")) == 4
+}
+
+test "thinking again reopens the morning with the gifts still in place" {
+  tab = open_monday()
+  press_parts(tab, [:drove, :cooked, :bowled])
+  tab.click("Welcome Felix")
+  expect tab.is_focused(css("#diary"))
+  tab.click("Think again")
+  expect tab.texts(css(".tally")) == ["Felix has 3 parts"]
+}
+
+test "a sibling stays in the photograph until their last part goes, and you're warned" {
+  tab = open_monday()
+  turn_away(tab, 2)
+  press_parts(tab, [:bowled, :held_baby, :climbed_tower, :drove, :wrote_letter, :found_comet])
+  press_parts(tab, [:cooked, :signed_forms])
+  expect opacity(tab, "ruth") == "28%" and tab.count(css(".empty-shoes")) == 0
+  press_parts(tab, [:took_boat])
+  expect tab.texts(css(".grave")) == ["Ruth vanishes."] and tab.count(css(".empty-shoes")) == 1
+  expect tab.attribute(css(".portrait"), "aria-label")
+    == "The photograph: Mum, Dad, Danny, Josie, Kit, Gus"
+}

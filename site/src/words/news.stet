@@ -1,0 +1,41 @@
+// Sentences about what a gift has done, or why it can't be made.
+import ../rules/cast { Cast, Obstacle }
+import ../rules/character { character_of }
+import ../rules/people { Person, siblings }
+import ./manners { epithet }
+
+pub fn excuse(obstacle: Obstacle, person: Person) -> Text {
+  name = person.called
+  match obstacle {
+    :not_a_stranger => "{name} is a real sibling"
+    :kept_by(holder) => "{holder.called} won’t give it up"
+    :already_in(_) => "{name} is already in this story"
+    :unsuited(:unborn) => "{name} wasn’t born yet"
+    :unsuited(:dead(year)) => "{name} died in {year}"
+    :unsuited(:too_young(0)) => "{name} was only a baby"
+    :unsuited(:too_young(age)) => "{name} was {age}, too young"
+    :unsuited(:too_old(age)) => "{name} was {age}, too old"
+  }
+}
+
+pub data News { key person: Person, text: Text, is_grave: Bool = false }
+
+// What a stranger's parts have made of them, and of each sibling who lost some.
+pub fn news(cast: Cast, stranger: Person) -> List<News> {
+  before = cast.without(stranger)
+  losers = siblings.filter(sibling => cast.share(sibling) < before.share(sibling))
+  var items = losers.map(sibling => sibling_news(before, cast, sibling))
+  if character_of(cast, stranger) is some(character) {
+    items.push(News { person: stranger, text: "becomes {epithet(character.manner())}" })
+  }
+
+  items
+}
+
+fn sibling_news(before: Cast, after: Cast, person: Person) -> News {
+  now = character_of(after, person) else return News { person, text: "vanishes", is_grave: true }
+  was = character_of(before, person).map(character => character.manner())
+  verb = if was == some(now.manner()) { "is still" } else { "becomes" }
+  left = now.parts.size.with_noun("part", "parts")
+  News { person, text: "{verb} {epithet(now.manner())}, with {left} left" }
+}
