@@ -1,5 +1,7 @@
 .story { padding: 1.5rem 1.75rem; scroll-margin-top: 5.5rem; }
 .story > header { display: flex; align-items: center; gap: 1.75rem; margin-bottom: 1.25rem; }
+.story .print { flex: 0 0 46%; padding: 7px; box-shadow: 0 1px 5px #0005; rotate: -1.5deg; }
+.story:nth-of-type(even) .print { order: 1; rotate: 1.5deg; }
 .story h3 { margin: .1rem 0 .5rem; font-size: 1.7rem; line-height: 1.15; }
 
 .passage {
@@ -27,5 +29,6 @@
 
 @media (max-width: 600px) {
   .story { padding: 1.1rem; }
+  .story:nth-of-type(even) .print { order: 0; }
   .story > header, .passage { flex-direction: column; align-items: stretch; }
 }

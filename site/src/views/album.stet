@@ -1,4 +1,5 @@
 // The album: a page for each anecdote, told with whoever holds its parts now.
+import ../art/snapshot { Snapshot }
 import ../game
 import ../rules/parts { Anecdote, Part }
 import ../words/anecdotes { closing, opening, role, telling }
@@ -12,6 +13,7 @@ pub view Album() {
 view Story(anecdote: Anecdote) {
   <article class="story paper" id="story-{anecdote.name}">
     <header>
+      <div class="print"><Snapshot cast={game.cast} anecdote={anecdote}/></div>
       <div>
         <p class="eyebrow">{anecdote.year}</p>
         <h3>{anecdote.title}</h3>

@@ -82,3 +82,13 @@ test "a sibling stays in the photograph until their last part goes, and you're w
   expect tab.attribute(css(".portrait"), "aria-label")
     == "The photograph: Mum, Dad, Danny, Josie, Kit, Gus"
 }
+
+test "a snapshot shows whoever holds its parts, at their age that year" {
+  tab = open_monday()
+  snapshot = css("#story-seaside .print svg")
+  expect tab.attribute(snapshot, "aria-label") == "Ruth at 19, Kit at 8 and Josie at 13"
+  press_parts(tab, [:drove])
+  expect tab.attribute(snapshot, "aria-label") == "Felix at 17, Kit at 8 and Josie at 13"
+  expect tab.count(css(".player[data-person=felix]")) == 1
+  expect tab.attribute(css("#story-goose .player[data-person=ruth]"), "opacity") == "91%"
+}
