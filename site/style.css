@@ -20,7 +20,7 @@
   background: var(--cloth);
 }
 
-body { background: radial-gradient(ellipse at 20% 0, #3a4740, var(--cloth) 60%) fixed; }
+body { background: none; }
 h1, h2, h3, p, figure { margin: 0; }
 h1, h2, h3 { font-weight: 400; letter-spacing: 0; }
 
@@ -43,7 +43,7 @@ h1, h2, h3 { font-weight: 400; letter-spacing: 0; }
 }
 
 .mantel { position: sticky; top: 0; display: grid; gap: 1rem; padding-top: .75rem; }
-.pages { display: grid; grid-template-columns: minmax(0, 1fr); gap: 1.25rem; }
+.sheaf { display: grid; grid-template-columns: minmax(0, 1fr); gap: 1.25rem; }
 
 .paper {
   border-radius: 3px;

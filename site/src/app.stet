@@ -1,8 +1,9 @@
+import widgets/tooltips
 import ./art/portrait { Portrait }
 import ./game
-import ./views/album { Album }
 import ./views/diary { Diary }
 import ./views/offer { AnswerBar }
+import ./views/pages { Pages }
 
 view Page() {
   <div class="room light" id="top">
@@ -12,8 +13,9 @@ view Page() {
         <div class="print"><Portrait cast={game.cast} newcomer={game.newcomer}/></div>
         <Diary/>
       </div>
-      <section class="pages" aria-label="The album"><Album/></section>
+      <Pages/>
       if game.hour is :morning(day) { <AnswerBar day={day}/> }
     </main>
+    <tooltips.Tooltips/>
   </div>
 }

@@ -1,4 +1,4 @@
-.story { padding: 1.5rem 1.75rem; scroll-margin-top: 5.5rem; }
+.story { padding: 1.5rem 1.75rem; scroll-margin-top: 4.5rem; }
 .story > header { display: flex; align-items: center; gap: 1.75rem; margin-bottom: 1.25rem; }
 .story .print { flex: 0 0 46%; padding: 7px; box-shadow: 0 1px 5px #0005; rotate: -1.5deg; }
 .story:nth-of-type(even) .print { order: 1; rotate: 1.5deg; }
@@ -17,6 +17,15 @@
 .role { font: 600 .82rem var(--font-sans); color: var(--faint-ink); }
 .ages { font: .78rem var(--font-sans); color: var(--faint-ink); }
 .closing { padding-top: .8rem; border-top: 1px solid var(--rule); }
+
+/* A mark is gold if today's stranger could take its part, and blue if a stranger has it. */
+.contents { display: flex; flex: 0 1 27rem; }
+.contents button { flex: 1; padding: .3rem 0; color: var(--chalk); font-size: .78rem; text-align: center; }
+.contents button:hover { background: #fff2; }
+.contents span { display: flex; justify-content: center; gap: 2px; }
+.contents i { width: 6px; height: 6px; border-radius: 50%; background: #fff3; }
+.contents .open { background: var(--gold); }
+.contents .taken { border-radius: 0; background: #8fb0ff; }
 
 /* A rewritten passage is in fresh ballpoint, and appears as if it were being written. */
 .retold .telling { color: var(--ballpoint); font-style: italic; animation: write .9s ease-out; }

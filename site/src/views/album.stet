@@ -7,7 +7,34 @@ import ./labels { Name, StreakTag }
 import ./offer { GiftButton }
 
 pub view Album() {
-  for anecdote in Anecdote.all { <Story anecdote={anecdote}/> }
+  <div class="sheaf">
+    for anecdote in Anecdote.all { <Story anecdote={anecdote}/> }
+  </div>
+}
+
+// A link to each year, with a mark for each of its parts.
+pub view Contents() {
+  <nav class="contents" aria-label="Years">
+    for anecdote in Anecdote.all {
+      <button
+        class="plain"
+        aria-label="{anecdote.year}, {anecdote.title}"
+        data-tip={anecdote.title}
+        on.click={Window.scroll_to("story-{anecdote.name}")}
+      >
+        "’{anecdote.year % 100}"
+        <span>
+          for part in anecdote.parts() { <Mark part={part}/> }
+        </span>
+      </button>
+    }
+  </nav>
+}
+
+view Mark(part: Part) {
+  is_open = game.newcomer is some(stranger) and game.cast.obstacle(part, stranger) is none
+
+  <i class.taken={game.cast.holder(part).is_stranger} class.open={is_open}></i>
 }
 
 view Story(anecdote: Anecdote) {

@@ -13,3 +13,5 @@
 }
 
 .streak.burden { background: #4b4750; color: #f6f0e4; }
+
+.cameo { flex: none; width: 4.5rem; height: 4.5rem; border-radius: 50%; background: #e6dabd; }

@@ -1,5 +1,5 @@
 .gift, .excuse { flex: none; width: 8.2rem; font-family: var(--font-sans); }
-.gift { border-color: var(--ballpoint); background: none; color: var(--ballpoint); }
+.gift { border: 1px solid var(--ballpoint); background: none; color: var(--ballpoint); }
 .gift:hover { background: #24408e1a; }
 .gift.given { background: var(--ballpoint); color: #fff; }
 .excuse { color: var(--faint-ink); font-size: .76rem; line-height: 1.25; text-align: center; }

@@ -23,7 +23,11 @@ pub view GiftButton(part: Part, stranger: Person) {
     class="gift small"
     class.given={is_given}
     aria-label="{label}: {role(part)}"
-    on.click={if is_given { game.take_back(part) } else { game.give(part) }}
+    on.click={
+      // A double click would undo the gift, or give whichever part had moved under the pointer.
+      if event.click_count > 1 { return }
+      if is_given { game.take_back(part) } else { game.give(part) }
+    }
   >
     {label}
   </button>

@@ -92,3 +92,17 @@ test "a snapshot shows whoever holds its parts, at their age that year" {
   expect tab.count(css(".player[data-person=felix]")) == 1
   expect tab.attribute(css("#story-goose .player[data-person=ruth]"), "opacity") == "91%"
 }
+
+test "the row of years marks the parts that are open to the stranger, and those taken" {
+  tab = open_monday()
+  christening = ".contents button:nth-child(2)"
+  expect tab.count(css("{christening} .open")) == 1 and tab.count(css(".contents .taken")) == 0
+  press_parts(tab, [:held_baby])
+  expect tab.count(css("{christening} .open")) == 0 and tab.count(css("{christening} .taken")) == 1
+}
+
+test "a double click gives a part once" {
+  tab = open_monday()
+  tab.double_click("Give to Felix: the one who drove")
+  expect tab.texts(css(".tally")) == ["Felix needs 2 more"]
+}
