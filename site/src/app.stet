@@ -4,16 +4,20 @@ import ./game
 import ./views/diary { Diary }
 import ./views/offer { AnswerBar }
 import ./views/pages { Pages }
+import ./views/reunion { Reunion }
 
 view Page() {
   <div class="room light" id="top">
     <header class="masthead"><h1>"Room in the Photograph"</h1></header>
-    <main class="desk">
-      <div class="mantel">
-        <div class="print"><Portrait cast={game.cast} newcomer={game.newcomer}/></div>
-        <Diary/>
+    <main>
+      if game.hour == :reunion { <Reunion/> }
+      <div class="desk">
+        <div class="mantel">
+          <div class="print"><Portrait cast={game.cast} newcomer={game.newcomer}/></div>
+          if game.hour != :reunion { <Diary/> }
+        </div>
+        <Pages/>
       </div>
-      <Pages/>
       if game.hour is :morning(day) { <AnswerBar day={day}/> }
     </main>
     <tooltips.Tooltips/>

@@ -1,6 +1,9 @@
 // Steps that the page's tests share.
 import test_tabs { BrowserTab, css, open_tab }
+import ./rules/ending { Ending }
 import ./rules/parts { Part }
+import ./rules/plays { gifts }
+import ./rules/week { Day }
 
 pub fn open_monday() -> BrowserTab {
   tab = open_tab("/")
@@ -23,4 +26,19 @@ pub fn turn_away(tab: BrowserTab, days: Int) {
 // How solid someone is in the photograph.
 pub fn opacity(tab: BrowserTab, name: Str) -> Text? {
   tab.attribute(css(".sitter[data-person={name}]"), "opacity")
+}
+
+// Plays from the first screen to the reunion.
+pub fn play_week(tab: BrowserTab, ending: Ending) {
+  tab.click("Go to bed")
+  for day in Day.all {
+    if gifts(ending, day).is_empty() {
+      turn_away(tab, 1)
+      continue
+    }
+
+    press_parts(tab, gifts(ending, day))
+    tab.click("Welcome {day.stranger.called}")
+    tab.click("Go to bed")
+  }
 }

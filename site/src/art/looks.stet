@@ -53,3 +53,6 @@ pub const dad = Look {
   trousers: "#5b5148",
   extra: :glasses,
 }
+
+// You look like Vera, who would have been your twin.
+pub const you = Look { ..look_of(:vera), color: "#d9a03a" }

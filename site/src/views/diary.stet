@@ -12,7 +12,7 @@ pub view Diary() {
       :prologue => <Prologue/>
       :morning(day) => <Morning day={day}/>
       :evening(day) => <Evening day={day}/>
-      :reunion => <h2>"The reunion"</h2>
+      :reunion => {}
     }
   </section>
 }
