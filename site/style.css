@@ -32,9 +32,6 @@ h1, h2, h3 { font-weight: 400; letter-spacing: 0; }
   color: var(--chalk);
 }
 
-.masthead { display: flex; flex-wrap: wrap; align-items: center; gap: .5rem 1.5rem; padding: 1rem 0 .25rem; }
-.masthead h1 { margin-right: auto; font-size: 1.7rem; font-style: italic; }
-
 .desk {
   display: grid;
   grid-template-columns: minmax(0, 5fr) minmax(0, 6.5fr);

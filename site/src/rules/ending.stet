@@ -1,9 +1,11 @@
 // Which of the six endings a cast leads to.
+import json { Json }
 import ./cast { Cast }
 import ./character { family }
 import ./people { Person, siblings }
 
 pub type Ending = as_it_was | much_the_same | scapegoat | spare_chair | cuckoos | room_for_all
+pub Ending is Json
 
 pub fn vanished(cast: Cast) -> List<Person> {
   claim every person in result { cast.share(person) == 0 and not person.is_stranger }

@@ -1,4 +1,5 @@
 // The dozen anecdotes, the three parts in each, and who could have played them.
+import json { Json }
 import ./people { Person }
 
 pub table Anecdote | year: Int | title: Str {
@@ -68,6 +69,8 @@ pub table Part | anecdote: Anecdote | sibling: Person | streak: Streak | younges
   took_boat      | :ashes       | :ruth  | :daring     | 21 | 45
   kept_spoonful  | :ashes       | :josie | :tender     | 21 | 45
 }
+
+pub Part is Json
 
 pub fn Anecdote.parts(self) -> List<Part> { Part.all.filter(part => part.anecdote == self) }
 

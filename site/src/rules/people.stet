@@ -1,5 +1,6 @@
 // Everyone who can be in the family stories: your four real siblings, and then the six strangers
 // in the order that they appear. You aren't among them, since you always held the camera.
+import json { Json }
 
 pub type Kin = sister | brother
 
@@ -15,6 +16,8 @@ pub table Person | called: Str | kin: Kin | born: Int | died: Int? | is_stranger
   otto           | "Otto"      | :brother | 1971      | none       | true
   vera           | "Vera"      | :sister  | 1965      | none       | true
 }
+
+pub Person is Json
 
 pub const siblings: List<Person> = Person.all.filter(person => not person.is_stranger)
 

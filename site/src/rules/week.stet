@@ -1,4 +1,5 @@
 // The week: a stranger each morning, your answer by evening, and the reunion on Sunday.
+import json { Json }
 import ./cast { Cast, other_shares_stay }
 import ./parts { Part }
 import ./people { Person }
@@ -13,7 +14,10 @@ pub table Day | called: Str | stranger: Person | asks: Int {
   saturday    | "Saturday"  | :vera            | 8
 }
 
+pub Day is Json
+
 pub type Hour = prologue | morning(Day) | evening(Day) | reunion
+pub Hour is Json
 
 pub fn Hour.has_met(self, day: Day) -> Bool {
   match self {
@@ -108,6 +112,29 @@ pub fn Week.sleep(edit self) {
     :prologue => :morning(:monday)
     :evening(day) => if Day.all.get(Int(day) + 1) is some(next) { :morning(next) } else { :reunion }
     :morning(_) | :reunion => @hour
+  }
+}
+
+pub type Move = give(Part) | take_back(Part) | welcome | turn_away | reconsider | sleep
+
+// A move that doesn't belong to the hour does nothing.
+pub fn Week.play(edit self, move: Move) {
+  // While a stranger's answer stands, they neither lose a part nor gain one.
+  claim every day: Day {
+    if (old @hour).has_answered(day) {
+      every part: Part {
+        (@cast.holder(part) == day.stranger) == ((old @cast).holder(part) == day.stranger)
+      }
+    }
+  }
+
+  match move {
+    :give(part) => @give(part)
+    :take_back(part) => @take_back(part)
+    :welcome => @welcome()
+    :turn_away => @turn_away()
+    :reconsider => @reconsider()
+    :sleep => @sleep()
   }
 }
 

@@ -26,7 +26,7 @@ pub view GiftButton(part: Part, stranger: Person) {
     on.click={
       // A double click would undo the gift, or give whichever part had moved under the pointer.
       if event.click_count > 1 { return }
-      if is_given { game.take_back(part) } else { game.give(part) }
+      if is_given { game.play(:take_back(part)) } else { game.play(:give(part)) }
     }
   >
     {label}
@@ -54,8 +54,8 @@ pub view AnswerBar(day: Day) {
       }
     </div>
     <div class="choices">
-      <button on.click={game.turn_away()}>{fit("Turn [him] away", stranger)}</button>
-      <button class="primary" disabled={not game.week.can_welcome()} on.click={game.welcome()}>
+      <button on.click={game.play(:turn_away)}>{fit("Turn [him] away", stranger)}</button>
+      <button class="primary" disabled={not game.week.can_welcome()} on.click={game.play(:welcome)}>
         "Welcome {stranger.called}"
       </button>
     </div>

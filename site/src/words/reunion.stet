@@ -103,3 +103,12 @@ pub table last_words(ending: Ending) -> Str {
   :cuckoos       => "What a lovely family we are. Everybody says so. We told all the old stories, and everyone had been there. Afterwards, putting the album away, I found four pairs of shoes in the cupboard under the stairs, and I sat on the floor with them until it got dark."
   :room_for_all  => "All of it still happened: the window, the petrol station, the ward. But there were enough of us to carry it, and nobody was only that. When I got out the camera, somebody took it from me and balanced it on the wall, and they all moved up. There was room. I’m the one who’s blurred, from running."
 }
+
+pub table ending_hint(ending: Ending) -> Str {
+  :as_it_was     => "Let nobody in."
+  :much_the_same => "Let someone in, but leave a sibling burdened."
+  :scapegoat     => "Free all four siblings, at a stranger’s expense."
+  :spare_chair   => "Lose someone."
+  :cuckoos       => "Lose all four."
+  :room_for_all  => "Lose nobody, and leave nobody burdened."
+}

@@ -1,0 +1,60 @@
+import test_tabs { css, open_tab }
+import ./steps { open_monday, play_week, press_parts }
+
+with test_tabs
+
+const slot_name = "room-in-the-photograph"
+
+test "a half-made offer survives a reload, and shows in another tab" {
+  tab = open_monday()
+  other = open_tab("/")
+  press_parts(tab, [:drove])
+  press_parts(other, [:cooked])
+  tab.reload()
+  expect tab.texts(css(".tally")) == ["Felix needs 1 more"]
+  other.click("Turn him away")
+  expect tab.is_visible("There never was any Felix")
+}
+
+test "a save that was edited by hand can't break the rules" {
+  tab = open_monday()
+  press_parts(tab, [:drove])
+  saved = tab.stored(:local, slot_name) else ""
+
+  // These make Felix the baby at ten, bring Gus early, welcome Felix too cheaply, and garble it.
+  (from, to) = each(("drove", "baby"), ("felix", "gus"), ("morning", "evening"), (":", ""))
+  expect saved.contains(from) and tab.count(css(".retold")) == 1
+  tab.store(:local, slot_name, saved.replace(from, to))
+  tab.reload()
+  expect tab.count(css(".passage")) == 36 and tab.count(css(".retold")) == 0
+}
+
+test "the week can still be played when nothing can be saved" {
+  tab = open_tab("/")
+  tab.set_storage_full(true)
+  play_week(tab, :much_the_same)
+  expect tab.texts(css(".chapter h2")) == ["More of Us, Much the Same"]
+}
+
+test "starting over asks first" {
+  tab = open_monday()
+  press_parts(tab, [:drove])
+  tab.click("Start over")
+  tab.press("escape")
+  expect tab.count(css(".retold")) == 1
+  tab.click("Start over")
+  tab.click("Start the week over")
+  expect tab.count(css(".retold")) == 0 and tab.is_disabled("Start over")
+}
+
+test "endings are collected across weeks, once each" {
+  tab = open_tab("/")
+  play_week(tab, :as_it_was)
+  tab.click("Live the week again")
+  play_week(tab, :scapegoat)
+  expect tab.texts(css(".masthead del")) == ["Gus", "Iris", "Otto", "Vera"]
+  tab.click("Live the week again")
+  play_week(tab, :as_it_was)
+  expect tab.is_visible("You’ve found 2 of 6 endings")
+  expect tab.texts(css(".found")) == ["Just As It Was", "Somebody Has to Be the One"]
+}
