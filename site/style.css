@@ -18,7 +18,13 @@
   --ballpoint: #24408e;
 
   background: var(--cloth);
+
+  /* This keeps a focused button clear of the bar at the bottom. */
+  scroll-padding-bottom: 7rem;
 }
+
+.room button { scroll-margin-top: 7rem; }
+dialog { background: var(--paper); }
 
 body { background: none; }
 h1, h2, h3, p, figure { margin: 0; }
@@ -39,7 +45,20 @@ h1, h2, h3 { font-weight: 400; letter-spacing: 0; }
   gap: 0 clamp(1rem, 2.5vw, 2.5rem);
 }
 
-.mantel { position: sticky; top: 0; display: grid; gap: 1rem; padding-top: .75rem; }
+/* The photograph stays in view. In a short window it shrinks, and as a last resort this scrolls. */
+.mantel {
+  position: sticky;
+  top: 0;
+  display: grid;
+  gap: 1rem;
+  max-height: 100dvh;
+  margin-inline: -.7rem;
+  padding: .75rem .7rem 5.5rem;
+  overflow-y: auto;
+  scrollbar-width: thin;
+}
+
+.mantel > .print { justify-self: center; width: min(100%, max(20rem, (100dvh - 23rem) * 1.45)); }
 .sheaf { display: grid; grid-template-columns: minmax(0, 1fr); gap: 1.25rem; }
 
 .paper {
@@ -62,7 +81,9 @@ h1, h2, h3 { font-weight: 400; letter-spacing: 0; }
 
 @media (max-width: 900px) {
   .desk { grid-template-columns: minmax(0, 1fr); gap: 1rem; }
-  .mantel { position: static; }
+  .mantel { position: static; max-height: none; padding-bottom: 0; overflow: visible; }
+  .mantel > .print { width: min(100%, 36rem); }
+  .room { padding-bottom: 11rem; }
 }
 
 @media (prefers-reduced-motion: reduce) {

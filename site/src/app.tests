@@ -1,4 +1,5 @@
 import test_tabs { css, open_tab }
+import ./steps { open_monday, play_week, press_parts }
 
 test "the photograph shows the four real siblings" with test_tabs {
   tab = open_tab("/")
@@ -16,4 +17,31 @@ test "the album tells a dozen anecdotes as they happened" with test_tabs {
   expect tab.texts(css("#story-seaside .ages")) == ["ages 17–30", "ages 5–12", "ages 7–15"]
   expect tab.texts(css("#story-seaside .streak")) == ["duty", "mischief", "neglect"]
   expect tab.texts(css("#story-seaside .burden")) == ["duty", "neglect"]
+}
+
+test "the help opens and closes" with test_tabs {
+  tab = open_tab("/")
+  tab.click("How it works")
+  expect tab.texts(css(".help li")).first() == "duty the responsible one"
+  tab.click("Close")
+  expect tab.count(css(".help")) == 0
+}
+
+test "a morning and the reunion both fit a phone" with test_tabs {
+  set_time_limit(120s)
+  tab = open_monday()
+  tab.resize(360, 740)
+  press_parts(tab, [:drove])
+  expect not tab.overflows_horizontally(css("html"))
+  expect not tab.overflows_horizontally(css(".answer"))
+  tab.click("Start over")
+  tab.click("Start the week over")
+  play_week(tab, :much_the_same)
+  expect not tab.overflows_horizontally(css("html"))
+}
+
+test "random clicks never break the page" with test_tabs {
+  set_time_limit(120s)
+  tab = open_monday()
+  tab.run_random_steps(120)
 }

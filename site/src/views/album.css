@@ -37,7 +37,7 @@
 }
 
 @media (max-width: 600px) {
-  .story { padding: 1.1rem; }
+  .story { padding: 1.1rem; scroll-margin-top: 5.5rem; }
   .story:nth-of-type(even) .print { order: 0; }
   .story > header, .passage { flex-direction: column; align-items: stretch; }
 }

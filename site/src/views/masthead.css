@@ -17,6 +17,7 @@ small { display: block; color: inherit; font: .66rem var(--font-sans); letter-sp
 
 @media (max-width: 900px) {
   .masthead { column-gap: 0; }
-  h1 { font-size: 1.25rem; }
+  h1 { font-size: 1.2rem; }
+  .tools button { padding-inline: .3rem; font-size: .75rem; }
   ol { flex-basis: 100%; order: 1; }
 }

@@ -2,8 +2,11 @@
 import widgets/dialog
 import ../game
 import ../rules/week { Day }
+import ./help { Help }
 
 pub view Masthead() {
+  var is_helping = false
+
   <header class="masthead dark">
     <h1>"Room in the Photograph"</h1>
     <ol aria-label="The week">
@@ -11,11 +14,13 @@ pub view Masthead() {
       <li aria-current={game.hour == :reunion}><small>"Sun"</small> "Reunion"</li>
     </ol>
     <div class="tools">
+      <button class="ghost small" on.click={@is_helping = true}>"How it works"</button>
       <button class="ghost small" disabled={game.hour == :prologue} on.click={ask_to_start_over()}>
         "Start over"
       </button>
     </div>
   </header>
+  if @is_helping { <Help on.close={@is_helping = false}/> }
 }
 
 view Weekday(day: Day) {

@@ -47,7 +47,10 @@ pub view AnswerBar(day: Day) {
     <div class="outlook" role="status">
       if share == 0 {
         <p class="hint">
-          {fit("Find parts in the album that suit [his] age, or turn [him] away.", stranger)}
+          {fit(
+            "Give [him] parts from the album. Your siblings are freed of what [he] takes, but they fade.",
+            stranger,
+          )}
         </p>
       } else {
         <Bulletin stranger={stranger}/>

@@ -1,0 +1,31 @@
+// The rules, in the player's words.
+import widgets/dialog
+import ../rules/parts { Streak }
+import ../words/manners { epithet }
+import ./labels { StreakTag }
+
+pub view Help(on.close) {
+  <dialog.Dialog class="light how" aria-label="How it works" on.close={on.close()}>
+    <div class="help">
+      <h2>"How it works"</h2>
+      <p>
+        "Each morning for six days, a stranger appears in the photograph. To welcome one, give them "
+        "parts that your siblings played in the album. They need more each day, and may have more "
+        "than they ask for."
+      </p>
+      <p>
+        "A part has to suit their age that year, and they can have only one in each story. "
+        "In the row of years, gold dots are parts that they could take, and blue ones have been given away."
+      </p>
+      <p>"Everyone takes after the kind of part that they hold most of. A burden wins a tie."</p>
+      <ul>
+        for streak in Streak.all { <li><StreakTag streak={streak}/> " {epithet(streak)}"</li> }
+      </ul>
+      <p>
+        "So you can lift a sibling’s burdens by giving them away. But siblings fade with every part "
+        "they lose, and vanish with the last. Whoever remains comes to the reunion on Sunday."
+      </p>
+    </div>
+    <footer><button class="primary" on.click={on.close()}>"Close"</button></footer>
+  </dialog.Dialog>
+}
