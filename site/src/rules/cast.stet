@@ -33,6 +33,7 @@ pub fn Cast.holder(self, part: Part) -> Person { @holders[Int(part)] }
 // A person's parts, in the album's order.
 pub fn Cast.parts_of(self, person: Person) -> List<Part> {
   claim every part: Part { result.has(part) == (@holder(part) == person) }
+  claim result.size == @share(person)
 
   Part.all.filter(part => @holder(part) == person)
 }

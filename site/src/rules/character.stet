@@ -28,6 +28,13 @@ spec fn leads(lead: Streak, parts: [Part]) -> Bool {
 fn strongest(parts: [Part]) -> Streak {
   claim leads(result, parts)
 
+  // Nobody is called unburdened while a burden is as strong as anything else in them.
+  claim every streak: Streak {
+    if streak.is_burden and not result.is_burden {
+      strength(parts, streak) < strength(parts, result)
+    }
+  }
+
   var lead = Streak.dutiful
   for streak in Streak.all {
     if strength(parts, streak) > strength(parts, lead) { lead = streak }

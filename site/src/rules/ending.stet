@@ -2,13 +2,18 @@
 import json { Json }
 import ./cast { Cast }
 import ./character { family }
+import ./parts { Part }
 import ./people { Person, siblings }
 
 pub type Ending = as_it_was | much_the_same | scapegoat | spare_chair | cuckoos | room_for_all
 pub Ending is Json
 
 pub fn vanished(cast: Cast) -> List<Person> {
-  claim every person in result { cast.share(person) == 0 and not person.is_stranger }
+  // Nobody vanishes while holding a part.
+  claim every part: Part { not result.has(cast.holder(part)) }
+  claim every person: Person {
+    result.has(person) == (cast.share(person) == 0 and not person.is_stranger)
+  }
 
   siblings.filter(sibling => cast.share(sibling) == 0)
 }
