@@ -129,6 +129,7 @@ pub proof fn siblings_fade(before: Cast, after: Cast, sibling: Person) {
   require not sibling.is_stranger and after.share(sibling) < before.share(sibling)
   claim after.presence(sibling) < before.presence(sibling)
 
+  // A sibling never has more than the nine parts that make them fully solid.
   before.never_gains(sibling, Part.all)
   prove Part.all.count(part => part.sibling == sibling) == 9 by { cases sibling }
 }
