@@ -1,4 +1,4 @@
-import test_tabs { css, open_tab }
+import test_tabs { becomes_true, css, open_tab }
 import ./steps { open_monday, play_week, press_parts }
 
 test "the photograph shows the four real siblings" with test_tabs {
@@ -44,4 +44,20 @@ test "random clicks never break the page" with test_tabs {
   set_time_limit(120s)
   tab = open_monday()
   tab.run_random_steps(120)
+}
+
+test "a sibling's pose in the photograph follows their manner" with test_tabs {
+  tab = open_monday()
+
+  // Her right hand goes from her hip to above her head.
+  hand = css(".sitter[data-person=ruth] > g > .arm circle")
+  expect tab.attribute(hand, "cy") == "-81"
+  press_parts(tab, [:drove, :cooked])
+  expect tab.attribute(hand, "cy") == "-170"
+}
+
+test "choosing a year scrolls to its story, just below the tabs" with test_tabs {
+  tab = open_tab("/")
+  tab.click("1986, The Comet")
+  expect becomes_true(2s, () => 50.0 < tab.bounding_box(css("#story-comet")).y < 100.0)
 }

@@ -31,7 +31,7 @@ test "each guest's manner and conduct follow from the parts they now hold" {
   expect tab.attribute(css(".diner[data-person=kit]"), "opacity") == "46%"
   expect tab.attribute(css(".diner[data-person=ruth]"), "data-manner") == "daring"
   expect not tab.has_text(css(".echoes"), "harmonica")
-  expect tab.count(css(".party .you")) == 1
+  expect tab.count(css(".party .you")) == 1 and tab.has_text(css(".last-words"), "There was room.")
 }
 
 test "a sibling who has vanished leaves an empty chair" {
