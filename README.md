@@ -25,8 +25,8 @@ These are proved for every sequence of moves, including while a stranger is tryi
 
 - **Every part belongs to exactly one person, who was alive and of a suitable age that year.**
   Nobody has two parts in one anecdote.
-- A stranger can take a part exactly when a real sibling holds it, it suits them, and they aren't in
-  that anecdote already. Parts never pass between real siblings.
+- The morning's stranger can take a part exactly when a real sibling holds it, it suits them, and
+  they aren't in that anecdote already. Parts never pass between real siblings.
 - A stranger has no parts before their day. Once answered, they have none, or at least as many as
   they asked for, and those don't change while the answer stands. Turning one away returns just
   their parts.

@@ -49,6 +49,12 @@ pub fn Week.asking(self) -> Day? {
 
 pub fn Week.give(edit self, part: Part) {
   claim @hour == old @hour
+  claim if @hour is :morning(day) and (old @cast).obstacle(part, day.stranger) is none {
+    @cast.holder(part) == day.stranger
+  } else {
+    identical(@cast, old @cast)
+  }
+
   claim every other: Part {
     other == part or @cast.holder(other) == (old @cast).holder(other)
   }
