@@ -16,6 +16,13 @@ pub table Day | called: Str | stranger: Person | asks: Int {
 
 pub Day is Json
 
+// The rules about days cover every stranger, since each has one day and no sibling has any.
+pub proof fn each_stranger_has_a_day() {
+  claim every person: Person {
+    Day.all.count(day => day.stranger == person) == if person.is_stranger { 1 } else { 0 }
+  }
+}
+
 pub type Hour = prologue | morning(Day) | evening(Day) | reunion
 pub Hour is Json
 
@@ -29,6 +36,15 @@ pub fn Hour.has_met(self, day: Day) -> Bool {
 
 pub fn Hour.has_answered(self, day: Day) -> Bool { @has_met(day) and self != :morning(day) }
 
+// You've gone to bed on this day's answer.
+spec fn is_slept_on(hour: Hour, day: Day) -> Bool {
+  match hour {
+    :prologue => false
+    :morning(today) | :evening(today) => Int(day) < Int(today)
+    :reunion => true
+  }
+}
+
 // The parts that today's stranger is trying on are in the cast already, so a morning's
 // experiments keep the same rules as everything else.
 pub type Week { pub readonly cast: Cast = Cast(), pub readonly hour: Hour = :prologue }
@@ -40,10 +56,32 @@ pub type Week { pub readonly cast: Cast = Cast(), pub readonly hour: Hour = :pro
     if @hour.has_answered(day) { share == 0 or share >= day.asks }
   }
 
-pub fn Week.new() -> Week { Week {} }
+  // Once you sleep on it, it's for good, whatever moves are added later.
+  claim every method { keeps_what_is_slept_on(old self, self) }
+
+// No day that's been slept on comes round again, and its stranger neither loses a part nor gains
+// one.
+spec fn keeps_what_is_slept_on(before: Week, after: Week) -> Bool {
+  every day: Day {
+    if is_slept_on(before.hour, day) {
+      is_slept_on(after.hour, day) and every part: Part {
+        (after.cast.holder(part) == day.stranger) == (before.cast.holder(part) == day.stranger)
+      }
+    }
+  }
+}
+
+pub fn Week.new() -> Week {
+  claim result.hour == :prologue
+  claim every part: Part { result.cast.holder(part) == part.sibling }
+
+  Week {}
+}
 
 // The day whose stranger is waiting for an answer.
 pub fn Week.asking(self) -> Day? {
+  claim every day: Day { (result == some(day)) == (@hour == :morning(day)) }
+
   if @hour is :morning(day) { day } else { none }
 }
 
@@ -67,6 +105,12 @@ pub fn Week.give(edit self, part: Part) {
 // Only today's stranger gives anything back. Earlier ones keep what they were given.
 pub fn Week.take_back(edit self, part: Part) {
   claim @hour == old @hour
+  claim if @hour is :morning(day) and (old @cast).holder(part) == day.stranger {
+    @cast.holder(part) == part.sibling
+  } else {
+    identical(@cast, old @cast)
+  }
+
   claim every other: Part {
     other == part or @cast.holder(other) == (old @cast).holder(other)
   }
@@ -77,6 +121,10 @@ pub fn Week.take_back(edit self, part: Part) {
 }
 
 pub fn Week.can_welcome(self) -> Bool {
+  claim result == any day: Day {
+    @hour == :morning(day) and @cast.share(day.stranger) >= day.asks
+  }
+
   @hour is :morning(day) and @cast.share(day.stranger) >= day.asks
 }
 
@@ -84,6 +132,8 @@ pub fn Week.welcome(edit self) {
   claim identical(@cast, old @cast)
   claim if old @hour is :morning(day) {
     @hour == if @cast.share(day.stranger) >= day.asks { Hour.evening(day) } else { old @hour }
+  } else {
+    @hour == old @hour
   }
 
   if @asking() is some(day) and @can_welcome() { @hour = :evening(day) }
@@ -96,6 +146,8 @@ pub fn Week.turn_away(edit self) {
       holder = (old @cast).holder(part)
       @cast.holder(part) == if holder == day.stranger { part.sibling } else { holder }
     }
+  } else {
+    identical(self, old self)
   }
 
   day = @asking() else return
@@ -107,12 +159,21 @@ pub fn Week.turn_away(edit self) {
 // An answer can be changed until you've slept on it.
 pub fn Week.reconsider(edit self) {
   claim identical(@cast, old @cast)
+  claim @hour == if old @hour is :evening(day) { Hour.morning(day) } else { old @hour }
 
   if @hour is :evening(day) { @hour = :morning(day) }
 }
 
 pub fn Week.sleep(edit self) {
   claim identical(@cast, old @cast)
+
+  // No day is skipped, and nobody can be slept on without an answer.
+  claim match old @hour {
+    :prologue => @hour == :morning(:monday)
+    :evening(:saturday) => @hour == :reunion
+    :evening(day) => @hour is :morning(next) and Int(next) == Int(day) + 1
+    :morning(_) | :reunion => @hour == old @hour
+  }
 
   @hour = match @hour {
     :prologue => :morning(:monday)
@@ -134,6 +195,12 @@ pub fn Week.play(edit self, move: Move) {
     }
   }
 
+  // Only sleep makes an answer final, and only one day's at a time.
+  claim every day: Day {
+    is_tonight = move == :sleep and old @hour == :evening(day)
+    is_slept_on(@hour, day) == (is_slept_on(old @hour, day) or is_tonight)
+  }
+
   match move {
     :give(part) => @give(part)
     :take_back(part) => @take_back(part)
@@ -145,6 +212,12 @@ pub fn Week.play(edit self, move: Move) {
 }
 
 pub fn Week.turned_away(self) -> List<Person> {
+  claim every person in result { person.is_stranger }
+  claim every day: Day {
+    is_answered = @hour == :evening(day) or is_slept_on(@hour, day)
+    result.has(day.stranger) == (is_answered and @cast.share(day.stranger) == 0)
+  }
+
   Day.all
     .filter(day => @hour.has_answered(day) and @cast.share(day.stranger) == 0)
     .map(day => day.stranger)

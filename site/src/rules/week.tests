@@ -1,4 +1,6 @@
+import ./ending { Ending }
 import ./parts { misfit }
+import ./plays { play_to }
 
 fn monday_with(gifts: [Part]) -> Week {
   var week = Week()
@@ -56,4 +58,16 @@ test "six answers lead to the reunion" {
 test "every stranger suits enough anecdotes to be welcomed" (day: Day) {
   suited = Part.all.filter(part => misfit(day.stranger, part) is none)
   expect Set.of(suited.map(part => part.anecdote)).size > day.asks
+}
+
+test "nothing changes at the reunion" (ending: Ending, moves: List<Move>) {
+  var week = play_to(ending)
+  for move in moves + [:reconsider, :turn_away, :sleep] {
+    week.play(move)
+    expect week == play_to(ending)
+  }
+}
+
+test "the strangers ask for 3 to 8 parts" {
+  expect Day.all.map(day => day.asks) == [3, 4, 5, 6, 7, 8]
 }
