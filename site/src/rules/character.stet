@@ -25,6 +25,12 @@ spec fn leads(lead: Streak, parts: [Part]) -> Bool {
   }
 }
 
+// Some burden is at least as strong in them as any other streak.
+pub spec fn is_burdened(cast: Cast, person: Person) -> Bool {
+  parts = cast.parts_of(person)
+  not parts.is_empty() and any streak: Streak { streak.is_burden and leads(streak, parts) }
+}
+
 fn strongest(parts: [Part]) -> Streak {
   claim leads(result, parts)
 
@@ -55,6 +61,7 @@ fn defining_part(parts: [Part]) -> Part? {
 pub fn character_of(cast: Cast, person: Person) -> Character? {
   claim (result is none) == (every part: Part { cast.holder(part) != person })
   claim if result is some(character) { is_true_to(cast, character) and character.person == person }
+  claim if result is some(character) { character.manner().is_burden == is_burdened(cast, person) }
 
   parts = cast.parts_of(person)
   defining = try defining_part(parts)
@@ -73,6 +80,11 @@ spec fn is_true_to(cast: Cast, character: Character) -> Bool {
 // Everyone who remains, which is who comes to the reunion.
 pub fn family(cast: Cast) -> List<Character> {
   claim every character in result { is_true_to(cast, character) }
+  claim every character in result { character_of(cast, character.person) == some(character) }
+  claim every person: Person {
+    if character_of(cast, person) is some(character) { result.has(character) }
+  }
+
   claim every part: Part {
     any character in result { character.person == cast.holder(part) }
   }

@@ -16,3 +16,11 @@ test "only siblings with no parts have vanished" {
 test "all six strangers together leave too few parts for four siblings" {
   expect 36 - Day.all.sum(day => day.asks) < siblings.size
 }
+
+test "one, two or three lost siblings leave a spare chair, even if the rest have one part each" {
+  var cast = play_to(:cuckoos).cast
+  for sibling in siblings {
+    cast.restore(Cast().parts_of(sibling)[0])
+    expect ending_of(cast) == if sibling == :kit { Ending.much_the_same } else { :spare_chair }
+  }
+}
