@@ -1,8 +1,8 @@
 // The reunion: a long table in the garden at dusk, with Mum in the middle.
 import ../rules/cast { Cast }
-import ../rules/character { character_of }
-import ../rules/ending { ending_of }
+import ../rules/character { Character }
 import ../rules/people { Person }
+import ../rules/seating { seating }
 import ../words/voice { names }
 import ./figure { Figure }
 import ./looks { Look, look_of, mum, you }
@@ -10,18 +10,6 @@ import ./portrait { PearTree }
 
 const year = 2003
 const width = 1000
-
-type Seat = mum | you | child(Person)
-
-// A place is laid for each real sibling, even one who has vanished. You only get into the picture
-// in the one ending where somebody takes the camera from you.
-fn seating(cast: Cast) -> List<Seat> {
-  children = Person.all.filter(it => not it.is_stranger or cast.share(it) > 0)
-  var seats = children.sorted_by(it => it.born).map(it => Seat.child(it))
-  if ending_of(cast) == :room_for_all { seats.push(:you) }
-  seats.insert(seats.size / 2, :mum)
-  seats
-}
 
 pub view Party(cast: Cast) {
   seats = seating(cast)
@@ -43,7 +31,8 @@ pub view Party(cast: Cast) {
           :you => <g class="you" style.filter="blur(2px)" transform="skewX(8)">
             <Figure look={you} age={38} streak={:funny}/>
           </g>
-          :child(person) => <Place cast={cast} person={person}/>
+          :guest(guest) => <Diner cast={cast} guest={guest}/>
+          :empty_chair(sibling) => <EmptyChair sibling={sibling}/>
         }
       </g>
     }
@@ -56,25 +45,28 @@ pub view Party(cast: Cast) {
   </svg>
 }
 
-view Place(cast: Cast, person: Person) {
-  if character_of(cast, person) is some(guest) {
-    <g
-      class="diner"
-      data-person={person.name}
-      data-manner={guest.manner().name}
-      opacity="{cast.presence(person)}%"
-    >
-      <Figure look={look_of(person)} age={person.age_in(year)} streak={guest.manner()}/>
-    </g>
-  } else {
-    <path
-      class="empty-chair"
-      d="M-18-40v-84M18-40v-84M-18-118h36M-18-103h36M-18-88h36"
-      stroke="#b98c5c"
-      stroke-width="5"
-      stroke-linecap="round"
-    />
-  }
+view Diner(cast: Cast, guest: Character) {
+  person = guest.person
+
+  <g
+    class="diner"
+    data-person={person.name}
+    data-manner={guest.manner().name}
+    opacity="{cast.presence(person)}%"
+  >
+    <Figure look={look_of(person)} age={person.age_in(year)} streak={guest.manner()}/>
+  </g>
+}
+
+view EmptyChair(sibling: Person) {
+  <path
+    class="empty-chair"
+    data-person={sibling.name}
+    d="M-18-40v-84M18-40v-84M-18-118h36M-18-103h36M-18-88h36"
+    stroke="#b98c5c"
+    stroke-width="5"
+    stroke-linecap="round"
+  />
 }
 
 view Dusk() {

@@ -79,6 +79,7 @@ spec fn is_true_to(cast: Cast, character: Character) -> Bool {
 
 // Everyone who remains, which is who comes to the reunion.
 pub fn family(cast: Cast) -> List<Character> {
+  claim result.map(character => character.person) == cast.remaining()
   claim every character in result { is_true_to(cast, character) }
   claim every character in result { character_of(cast, character.person) == some(character) }
   claim every person: Person {
