@@ -81,6 +81,34 @@ pub spec fn suits(person: Person, part: Part) -> Bool {
   is_alive and part.youngest <= year - person.born <= part.oldest
 }
 
+// What the stories themselves ask of someone's age, worked out apart from the table above.
+spec fn is_believable(part: Part, age: Int) -> Bool {
+  match part {
+    :baby => 0 <= age <= 2
+    :carried_home => 2 <= age <= 6
+
+    // These are a child's parts, for one who can walk and talk.
+    :bowled | :broke_window | :not_picked | :said_word | :saved_fish | :left_gate | :nursed_lamb
+      | :measured_snow | :sang | :left_behind | :built_rocket | :had_blankets => 3 <= age < 18
+
+    // These take some strength or some learning.
+    :held_baby | :climbed_tower | :lit_fuse | :commentated | :ran_for_help | :found_comet
+      | :not_woken | :fixed_fountain => age >= 10
+    :crossed_ice | :wrote_letter | :danced | :wore_cosy | :not_told => age >= 15
+    :drove => age >= 17
+
+    // And these are for a grown-up.
+    :gave_speech | :cooked | :walked_out | :signed_forms | :shaved_dad | :read_notebook | :took_boat
+      | :kept_spoonful => age >= 18
+  }
+}
+
+// No toddler gives the wedding speech, and no child drives to the sea.
+pub proof fn ages_are_believable(part: Part, age: Int) {
+  require part.youngest <= age <= part.oldest
+  claim is_believable(part, age)
+}
+
 pub type Misfit = unborn | dead(since: Int) | too_young(age: Int) | too_old(age: Int)
 
 // Says why a person can't have played a part, or none if they can.
