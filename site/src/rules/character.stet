@@ -61,12 +61,23 @@ fn defining_part(parts: [Part]) -> Part? {
 pub fn character_of(cast: Cast, person: Person) -> Character? {
   claim (result is none) == (every part: Part { cast.holder(part) != person })
   claim if result is some(character) { is_true_to(cast, character) and character.person == person }
+  claim if result is some(character) { has_true_undertone(character) }
   claim if result is some(character) { character.manner().is_burden == is_burdened(cast, person) }
 
   parts = cast.parts_of(person)
   defining = try defining_part(parts)
   undertone = defining_part(parts.filter(part => part.streak != defining.streak))
   Character { person, parts, defining, undertone }
+}
+
+// Their undertone leads among the parts that their manner leaves, if it leaves any.
+spec fn has_true_undertone(character: Character) -> Bool {
+  rest = character.parts.filter(part => part.streak != character.defining.streak)
+  if character.undertone is some(part) {
+    rest.has(part) and leads(part.streak, rest)
+  } else {
+    rest.is_empty()
+  }
 }
 
 // The manner follows from the parts held now, and nobody is described by someone else's part.
