@@ -176,3 +176,37 @@ pub proof fn other_shares_stay(before: Cast, after: Cast, mover: Person) {
     }
   }
 }
+
+pub proof fn same_share(one: Cast, other: Cast, person: Person) {
+  require every part: Part {
+    (one.holder(part) == person) == (other.holder(part) == person)
+  }
+
+  claim one.share(person) == other.share(person)
+
+  count_same(Part.all, part => one.holder(part) == person, part => other.holder(part) == person)
+}
+
+pub proof fn same_holders(one: Cast, other: Cast) {
+  require every part: Part { one.holder(part) == other.holder(part) }
+  claim one == other
+
+  prove every at in 0..Part.all.size { one.holders[at] == other.holders[at] } by {
+    prove one.holder(Part.all[at]) == other.holder(Part.all[at])
+  }
+}
+
+// A stranger who has only some of their parts in `saved` can be given any of the rest.
+pub proof fn can_give_again(cast: Cast, saved: Cast, part: Part) {
+  spec stranger = saved.holder(part)
+
+  require stranger.is_stranger
+    and (cast.holder(part) == stranger or cast.holder(part) == part.sibling)
+  require every other: Part {
+    if cast.holder(other) == stranger { saved.holder(other) == stranger }
+  }
+
+  claim cast.holder(part) == stranger or cast.obstacle(part, stranger) is none
+
+  siblings_played_apart()
+}
