@@ -1,21 +1,16 @@
 // The page's state, which the browser keeps and shares between tabs. Every change goes through
-// Week, so no handler can break its rules.
-import json { Json }
+// Progress and Week, so no handler can break their rules.
 import storage
-import ./rules/ending { Ending, ending_of }
 import ./rules/people { Person }
-import ./rules/record { Record, record_of }
-import ./rules/week { Move, Week }
+import ./rules/progress { Progress }
+import ./rules/week { Move }
 
-data Progress { record: Record = record_of(Week()), endings: List<Ending> = [] }
-Progress is Json
+live progress = storage.slot("room-in-the-photograph", Progress())
 
-live progress = storage.slot("room-in-the-photograph", Progress {})
-
-pub live week = @progress.value.record.replay()
+pub live week = @progress.value.week()
 pub live cast = @week.cast
 pub live hour = @week.hour
-pub live endings_found = @progress.value.endings
+pub live endings_found = @progress.value.endings_found()
 
 // The stranger who is waiting for an answer.
 pub live newcomer: Person? = @week.asking().map(day => day.stranger)
@@ -25,17 +20,9 @@ pub fn play(move: Move) {
   if move is not :give(_) | :take_back(_) { turn_to_diary() }
 }
 
-fn Progress.play(edit self, move: Move) {
-  var current = @record.replay()
-  current.play(move)
-  @record = record_of(current)
-  ending = ending_of(current.cast)
-  if current.hour == :reunion and not @endings.has(ending) { @endings.push(ending) }
-}
-
 // The endings that have been found are kept.
 pub fn start_over() {
-  @progress.change(it => it.record = record_of(Week()))
+  @progress.change(it => it.start_over())
   turn_to_diary()
 }
 

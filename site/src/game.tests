@@ -1,9 +1,7 @@
 import test_tabs { css, open_tab }
-import ./steps { open_monday, play_week, press_parts }
+import ./steps { open_monday, open_save, play_week, press_parts, slot_name }
 
 with test_tabs
-
-const slot_name = "room-in-the-photograph"
 
 test "a half-made offer survives a reload, and shows in another tab" {
   tab = open_monday()
@@ -57,4 +55,17 @@ test "endings are collected across weeks, once each" {
   play_week(tab, :as_it_was)
   expect tab.is_visible("You’ve found 2 of 6 endings")
   expect tab.texts(css(".found")) == ["Just As It Was", "Somebody Has to Be the One"]
+}
+
+test "an ending that a save lists three times counts once" {
+  tab = open_save(`{"record":{"hour":"reunion"},"endings":["as_it_was","as_it_was","as_it_was"]}`)
+  expect tab.texts(css(".endings h2")) == ["You’ve found 1 of 6 endings"]
+  expect tab.texts(css(".found")) == ["Just As It Was"]
+}
+
+test "a save from the first release still opens" {
+  gifts = `[{"part":"drove","to":"felix"},{"part":"cooked","to":"felix"}]`
+  tab = open_save(`{"record":{"hour":{"morning":"monday"},"gifts":` + gifts + `},"endings":[]}`)
+  expect tab.is_visible("Monday morning")
+  expect tab.texts(css(".retold .role")) == ["the one who drove", "the one who cooked"]
 }

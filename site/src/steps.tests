@@ -1,9 +1,19 @@
 // Steps that the page's tests share.
-import test_tabs { BrowserTab, css, open_tab }
+import test_tabs { BrowserTab, css, open_blank_tab, open_tab }
 import ./rules/ending { Ending }
 import ./rules/parts { Part }
 import ./rules/plays { gifts }
 import ./rules/week { Day }
+
+pub const slot_name = "room-in-the-photograph"
+
+// Opens the page in a browser that has this text saved.
+pub fn open_save(text: Str) -> BrowserTab {
+  tab = open_blank_tab()
+  tab.store(:local, slot_name, text)
+  tab.visit("/")
+  tab
+}
 
 pub fn open_monday() -> BrowserTab {
   tab = open_tab("/")

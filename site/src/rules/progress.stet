@@ -1,0 +1,73 @@
+// All that the browser keeps: the week so far, and the endings that you've found.
+import json { Json }
+import ./ending { Ending, ending_of }
+import ./record { Record, reads_back, record_of }
+import ./week { Move, Week }
+
+pub type Progress { record: Record = record_of(Week()), endings: List<Ending> = [] }
+  // An ending that's been found stays found.
+  claim every method {
+    every ending in old @endings { @endings.has(ending) }
+  }
+
+pub Progress is Json
+
+pub fn Progress.new() -> Progress {
+  claim result.week() == Week() and result.endings_found().is_empty()
+
+  proof reads_back(Week())
+  Progress {}
+}
+
+pub fn Progress.week(self) -> Week {
+  // No save can blank the page, however it's been edited.
+  claim never panics
+
+  @record.replay()
+}
+
+// Each ending counts once, even if a save lists it again.
+pub fn Progress.endings_found(self) -> List<Ending> {
+  claim every ending: Ending { result.has(ending) == @endings.has(ending) }
+  claim every later in 0..result.size {
+    every earlier in 0..later { result[earlier] != result[later] }
+  }
+
+  Ending.all.filter(ending => @endings.has(ending))
+}
+
+// This is only for claims, which can't call a method that edits.
+fn after_move(week: Week, move: Move) -> Week {
+  var next = copy week
+  next.play(move)
+  next
+}
+
+pub fn Progress.play(edit self, move: Move) {
+  // The week that's read back is the one that the rules made.
+  claim @week() == after_move((old self).week(), move)
+
+  // An ending is found by reaching its reunion, and in no other way.
+  claim every ending: Ending {
+    is_reached = @week().hour == :reunion and ending == ending_of(@week().cast)
+    @endings.has(ending) == ((old @endings).has(ending) or is_reached)
+  }
+
+  var current = @week()
+  current.play(move)
+  @record = record_of(current)
+  proof reads_back(current)
+  ending = ending_of(current.cast)
+  if current.hour == :reunion and not @endings.has(ending) { @endings.push(ending) }
+}
+
+pub fn Progress.start_over(edit self) {
+  claim @week() == Week() and @endings == old @endings
+
+  @record = record_of(Week())
+  proof reads_back(Week())
+}
+
+pub proof fn survives_json(progress: Progress) {
+  claim json.try_decode<Progress>(json.encode(progress)) == some(progress)
+}
