@@ -1,4 +1,4 @@
-import test_tabs { css, open_tab }
+import test_tabs { BrowserTab, css, open_tab }
 import ../steps { open_monday, press_parts, turn_away }
 
 with test_tabs
@@ -30,5 +30,49 @@ test "the evening's entry follows your answer" {
 test "a double click on Go to bed doesn't answer the next stranger" {
   tab = open_tab("/")
   tab.double_click("Go to bed")
+  expect tab.is_visible("Monday morning")
+}
+
+// Opens Monday morning on a small phone, whose height puts Turn away in the same spot as the
+// night's Go to bed.
+fn open_with_buttons_stacked() -> BrowserTab {
+  tab = open_monday()
+  tab.resize(320, 740)
+  answer = tab.bounding_box("Turn him away")
+  tab.click("Turn him away")
+  bed = tab.bounding_box("Go to bed")
+  tab.resize(320, 740 + (bed.y - answer.y).to_int_clamped(-400, 400))
+  tab.click("Think again")
+  expect tab.bounding_box("Turn him away").overlaps(bed)
+  tab
+}
+
+test "a double click on an answer doesn't sleep on it" {
+  tab = open_with_buttons_stacked()
+  tab.double_click("Turn him away")
+  expect tab.is_visible("Monday night")
+}
+
+test "a double click on Go to bed doesn't answer the next stranger on a small phone" {
+  tab = open_with_buttons_stacked()
+  tab.click("Turn him away")
+  tab.double_click("Go to bed")
+  expect tab.is_visible("Tuesday morning")
+}
+
+// Stet itself drops a second press for half a second, which is all that the tests above can see. A
+// person's double click may be slower. A click's `detail` is its count.
+test "even a slow double click's second half doesn't count as Go to bed" {
+  tab = open_monday()
+  tab.click("Turn him away")
+  tab.fire_event("Go to bed", "click", detail: "2")
+  expect tab.is_visible("Monday night")
+  tab.fire_event("Go to bed", "click", detail: "1")
+  expect tab.is_visible("Tuesday morning")
+}
+
+test "Go to bed works from the keyboard, whose presses have no count" {
+  tab = open_tab("/")
+  tab.press_in("Go to bed", "enter")
   expect tab.is_visible("Monday morning")
 }
