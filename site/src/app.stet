@@ -9,6 +9,10 @@ import ./views/offer { AnswerBar }
 import ./views/pages { Pages }
 import ./views/reunion { Reunion }
 
+// The save only changes in these ways, and an unfinished week only goes once you've agreed to that.
+claim never uses Storage.set except [game.play, game.start_over, game.live_again]
+claim before game.start_over() { dialog.confirm returned true }
+
 view Page() {
   <div class="room light" id="top">
     <Masthead/>

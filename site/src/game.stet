@@ -26,6 +26,12 @@ pub fn start_over() {
   turn_to_diary()
 }
 
+// This needs no confirmation, since it does nothing to a week that's still going on.
+pub fn live_again() {
+  @progress.change(it => it.live_again())
+  turn_to_diary()
+}
+
 // The button that was pressed has gone, and the news is at the top of the page.
 fn turn_to_diary() {
   Window.focus("diary")

@@ -68,6 +68,13 @@ pub fn Progress.start_over(edit self) {
   proof reads_back(Week())
 }
 
+pub fn Progress.live_again(edit self) {
+  claim @endings == old @endings
+  claim @week() == if (old self).week().hour == :reunion { Week() } else { (old self).week() }
+
+  if @week().hour == :reunion { @start_over() }
+}
+
 pub proof fn survives_json(progress: Progress) {
   claim json.try_decode<Progress>(json.encode(progress)) == some(progress)
 }

@@ -15,6 +15,6 @@ pub view Endings() {
         }
       }
     </ul>
-    <button class="primary" on.click={game.start_over()}>"Live the week again"</button>
+    <button class="primary" on.click={game.live_again()}>"Live the week again"</button>
   </section>
 }
