@@ -1,9 +1,11 @@
 // Steps that the page's tests share.
+import json
 import test_tabs { BrowserTab, css, open_blank_tab, open_tab }
 import ./rules/ending { Ending }
 import ./rules/parts { Part }
 import ./rules/plays { gifts }
-import ./rules/week { Day }
+import ./rules/record { record_of }
+import ./rules/week { Day, Week }
 
 pub const slot_name = "room-in-the-photograph"
 
@@ -13,6 +15,10 @@ pub fn open_save(text: Str) -> BrowserTab {
   tab.store(:local, slot_name, text)
   tab.visit("/")
   tab
+}
+
+pub fn open_week(week: Week) -> BrowserTab {
+  open_save(`{"record":` + json.encode(record_of(week)) + "}")
 }
 
 pub fn open_monday() -> BrowserTab {

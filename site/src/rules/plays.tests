@@ -1,7 +1,9 @@
-// A way through the week to each ending, for the tests of the rules and of the page.
+// Ways through the week, one of them to each ending, for the tests of the rules and of the page.
+import random
 import ./ending { Ending }
 import ./parts { Part }
-import ./week { Day, Week }
+import ./people { Person }
+import ./week { Day, Hour, Week }
 
 // The parts to give on a day. With none, that day's stranger is turned away.
 pub table gifts(ending: Ending, day: Day) -> List<Part> {
@@ -47,5 +49,65 @@ pub fn play_to(ending: Ending) -> Week {
     week.sleep()
   }
 
+  week
+}
+
+// Gives today's stranger some of these parts, in order, until they have `wanted` in all.
+fn give_up_to(edit week: Week, day: Day, parts: [Part], wanted: Int) {
+  for part in parts {
+    if week.cast.share(day.stranger) < wanted { week.give(part) }
+  }
+}
+
+fn answer(edit week: Week) {
+  if week.can_welcome() { week.welcome() } else { week.turn_away() }
+}
+
+// Plays to a reunion where a sibling has exactly `left` parts.
+pub fn play_leaving(sibling: Person, left: Int) -> Week {
+  var week = Week()
+  week.sleep()
+  for day in Day.all {
+    spare = week.cast.share(sibling) - left
+    give_up_to(edit week, day, week.cast.parts_of(sibling), spare)
+    if week.cast.share(day.stranger) > 0 {
+      give_up_to(edit week, day, Part.all.filter(part => part.sibling != sibling), day.asks)
+    }
+
+    answer(edit week)
+    week.sleep()
+  }
+
+  expect week.cast.share(sibling) == left
+  week
+}
+
+// Plays to a reunion where only this day's stranger was welcomed, with just what they asked for.
+pub fn play_welcoming(chosen: Day) -> Week {
+  var week = Week()
+  week.sleep()
+  for day in Day.all {
+    if day == chosen { give_up_to(edit week, day, Part.all, day.asks) }
+    answer(edit week)
+    week.sleep()
+  }
+
+  expect week.cast.share(chosen.stranger) == chosen.asks
+  week
+}
+
+// Plays until an hour, giving each stranger up to a dozen parts at random.
+pub fn play_at_random(seed: u32, until: Hour) -> Week {
+  var week = Week(), dice = random.new(seed), parts: List<Part> = Part.all
+  for day in Day.all {
+    if week.hour == until { return week }
+    week.sleep()
+    dice.shuffle(edit parts)
+    give_up_to(edit week, day, parts, dice.below(13))
+    if week.hour == until { return week }
+    answer(edit week)
+  }
+
+  if week.hour != until { week.sleep() }
   week
 }

@@ -1,5 +1,12 @@
 import test_tabs { css, open_tab }
-import ../steps { play_week }
+import ../model { expect_drawn, held_by, manner_of, solidity }
+import ../rules/ending { Ending }
+import ../rules/people { Person, siblings }
+import ../rules/plays { play_at_random, play_leaving, play_to, play_welcoming }
+import ../rules/week { Day, Week }
+import ../steps { open_week, play_week }
+import ../words/manners { streak_name }
+import ../words/voice { names }
 
 with test_tabs
 
@@ -50,4 +57,51 @@ test "the strangers can take the whole family's place" {
   expect tab.texts(css(".guest .name")) == ["Felix", "Nell", "Gus", "Iris", "Otto", "Vera"]
   expect tab.count(css(".empty-chair")) == 4 and tab.count(css(".echoes")) == 0
   expect tab.count(css(".retold")) == 36 and tab.count(css(".party .you")) == 0
+}
+
+// Reads the whole last chapter back, and compares it with who holds what.
+fn expect_reunion(week: Week) {
+  tab = open_week(week)
+  guests = Person.all.filter(person => not held_by(week, person).is_empty())
+  lost = siblings.filter(sibling => not guests.has(sibling))
+  refused = Person.all.filter(person => person.is_stranger and not guests.has(person))
+
+  expect tab.texts(css(".chapter h2")) == ["{ending_title(ending_of(week.cast))}"]
+  expect tab.texts(css(".last-words")) == ["{last_words(ending_of(week.cast))}"]
+  expect tab.texts(css(".guest h3"))
+    == guests.map(person => "{person.called}, {epithet(manner_of(week, person))}")
+  expect tab.texts(css(".conduct")) == family(week.cast).map(guest => conduct(guest))
+  expect tab.attribute(css(".party"), "aria-label") == "At the table: Mum, {names(guests)}"
+  expect tab.count(css(".diner")) == guests.size
+  for person in guests {
+    manner = manner_of(week, person)
+    parts = held_by(week, person)
+    share = parts.size.with_noun("part", "parts")
+    expect tab.texts(css("#guest-{person.name} .because"))
+      == ["{streak_name(manner)} in {parts.count(part => part.streak == manner)} of {share}"]
+    for drawing in [".diner[data-person={person.name}]", "#guest-{person.name} .cameo > g"] {
+      expect_drawn(tab, drawing, person, manner, solidity(week, person))
+    }
+  }
+
+  expect tab.count(css(".empty-chair")) == lost.size
+  expect lost.all(sibling => tab.count(css(".empty-chair[data-person={sibling.name}]")) == 1)
+  expect tab.texts(css(".absence")) == lost.map(sibling => "{trace_of(sibling)}")
+  expect tab.texts(css(".echoes")).join("") == refused.map(it => "{trace_of(it)}").join(" ")
+}
+
+test "a sibling comes to the reunion with any number of parts but none" {
+  expect_reunion(play_leaving(each(Person.ruth, :danny, :josie, :kit), each(0..=9)))
+}
+
+test "a stranger comes to the reunion with just the parts they asked for" {
+  expect_reunion(play_welcoming(Day.all[each(0..Day.all.size)]))
+}
+
+test "each ending's reunion shows whoever holds a part" {
+  expect_reunion(play_to(Ending.all[each(0..Ending.all.size)]))
+}
+
+test "a random week's reunion shows whoever holds a part" {
+  expect_reunion(play_at_random(u32(each(0..20)), :reunion))
 }

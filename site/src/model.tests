@@ -1,0 +1,36 @@
+// What the page should show of a person, worked out the slow way from who holds each part.
+import test_tabs { BrowserTab, css }
+import ./art/looks { look_of }
+import ./art/poses { mouth }
+import ./rules/parts { Part, Streak }
+import ./rules/people { Person }
+import ./rules/week { Week }
+
+pub fn held_by(week: Week, person: Person) -> List<Part> {
+  Part.all.filter(part => week.cast.holder(part) == person)
+}
+
+// The sort is stable, so a tie goes to the first streak in the list.
+pub fn manner_of(week: Week, person: Person) -> Streak {
+  parts = held_by(week, person)
+  Streak.all.sorted_by(streak => -parts.count(part => part.streak == streak))[0]
+}
+
+// In percent, by the number of parts held.
+const sibling_solidity = [0, 28, 37, 46, 55, 64, 73, 82, 91, 100]
+const stranger_solidity = [0, 70, 85, 100]
+
+pub fn solidity(week: Week, person: Person) -> Int {
+  share = held_by(week, person).size
+  if person.is_stranger { stranger_solidity[min(share, 3)] } else { sibling_solidity[share] }
+}
+
+// The selector matches one drawing, which is this solid, and has this person's hair and this
+// streak's expression.
+pub fn expect_drawn(tab: BrowserTab, selector: Str, person: Person, streak: Streak?, percent: Int) {
+  look = look_of(person)
+  expect tab.count(css(selector)) == 1
+  expect tab.attribute(css(selector), "opacity") == "{percent}%"
+  expect tab.count(css("{selector} path[d='{look.hairstyle.in_front}']")) == 1
+  expect tab.count(css("{selector} path[d='{mouth(streak)}']")) == 1
+}
