@@ -1,5 +1,13 @@
-import test_tabs { becomes_true, css, open_tab }
-import ./steps { open_monday, play_week, press_parts }
+import test_tabs { BrowserTab, becomes_true, css, open_tab }
+import ./model { expect_drawn, held_by, manner_of, solidity }
+import ./rules/character { family }
+import ./rules/parts { Part }
+import ./rules/people { Person }
+import ./rules/plays { play_at_random, play_leaving }
+import ./rules/week { Day, Hour, Week }
+import ./steps { open_monday, open_week, play_week, press_parts }
+import ./words/anecdotes { role, telling }
+import ./words/manners { epithet, sketch }
 
 test "the photograph shows the four real siblings" with test_tabs {
   tab = open_tab("/")
@@ -60,4 +68,95 @@ test "choosing a year scrolls to its story, just below the tabs" with test_tabs 
   tab = open_tab("/")
   tab.click("1986, The Comet")
   expect becomes_true(2s, () => 50.0 < tab.bounding_box(css("#story-comet")).y < 100.0)
+}
+
+fn expect_portrait(tab: BrowserTab, week: Week) {
+  var names: List<Text> = ["Mum", "Dad"]
+  for person in Person.all {
+    sitter = ".sitter[data-person={person.name}]"
+    has_parts = not held_by(week, person).is_empty()
+    is_asking = week.hour is :morning(day) and day.stranger == person
+    if has_parts {
+      expect_drawn(tab, sitter, person, manner_of(week, person), solidity(week, person))
+    } else if is_asking {
+      expect_drawn(tab, sitter, person, none, 55)
+    } else {
+      expect tab.count(css(sitter)) == 0
+    }
+
+    if has_parts or is_asking { names.push(person.called) }
+    shoes = tab.count(css(".empty-shoes[data-person={person.name}]"))
+    expect shoes == if has_parts or person.is_stranger { 0 } else { 1 }
+  }
+
+  expect tab.attribute(css(".portrait"), "aria-label") == "The photograph: {names.join(", ")}"
+}
+
+fn expect_album(tab: BrowserTab, week: Week) {
+  expect tab.texts(css(".passage .role")) == Part.all.map(part => "{role(part)}")
+  expect tab.texts(css(".telling")) == Part.all.map(part => {
+    holder = week.cast.holder(part)
+    struck_out = if holder == part.sibling { "" } else { "{part.sibling.called} " }
+    telling(part, holder).replace(holder.called, "{struck_out}{holder.called}")
+  })
+
+  for part in Part.all {
+    holder = week.cast.holder(part)
+    player = "#story-{part.anecdote.name} .player[data-person={holder.name}]"
+    expect_drawn(tab, player, holder, part.streak, solidity(week, holder))
+  }
+
+  // A part has a button just when today's stranger has it, or could have it.
+  on_offer = Part.all.filter(part => {
+    day = week.asking() else return false
+    week.cast.holder(part) == day.stranger or week.cast.obstacle(part, day.stranger) is none
+  })
+
+  expect tab.texts(css(".passage:has(.gift) .role")) == on_offer.map(part => "{role(part)}")
+}
+
+fn expect_cards(tab: BrowserTab, week: Week) {
+  people = Person.all.filter(person => not held_by(week, person).is_empty())
+  expect tab.texts(css(".character h3"))
+    == people.map(person => "{person.called}, {epithet(manner_of(week, person))}")
+  expect tab.texts(css(".sketch")) == family(week.cast).map(character => sketch(character))
+  for person in people {
+    card = "#character-{person.name}"
+    parts = held_by(week, person).map(part => "{role(part)} {part.anecdote.year}")
+    expect tab.texts(css("{card} li > span:first-child")).sorted() == parts.sorted()
+    expect_drawn(tab, "{card} .cameo > g", person, manner_of(week, person), solidity(week, person))
+  }
+
+  expect tab.count(css(".gone"))
+    == Person.all.count(it => not it.is_stranger and not people.has(it))
+}
+
+fn expect_desk(week: Week) {
+  tab = open_week(week)
+  expect_portrait(tab, week)
+  expect_album(tab, week)
+  tab.click("Characters")
+  expect_cards(tab, week)
+}
+
+test "the photograph, album and cards show a sibling with any number of parts" with test_tabs {
+  set_time_limit(120s)
+  left = each(0..=9)
+  expect_desk(play_leaving(Person.all[left % 4], left))
+}
+
+test "the photograph, album and cards show a stranger trying on their first parts" with test_tabs {
+  var week = Week()
+  week.sleep()
+  for part in [Part.drove, :lit_fuse, :danced][..each(0..=3)] { week.give(part) }
+  expect_desk(week)
+}
+
+test "the photograph, album and cards follow a random week, morning and night" with test_tabs {
+  set_time_limit(120s)
+  seed = each(0..24)
+  day = Day.all[seed / 4]
+  expect_desk(
+    play_at_random(u32(seed), if seed % 2 == 0 { Hour.morning(day) } else { :evening(day) })
+  )
 }
