@@ -129,8 +129,9 @@ pub proof fn siblings_fade(before: Cast, after: Cast, sibling: Person) {
   require not sibling.is_stranger and after.share(sibling) < before.share(sibling)
   claim after.presence(sibling) < before.presence(sibling)
 
-  // A sibling never has more than the nine parts that make them fully solid.
   before.never_gains(sibling, Part.all)
+
+  // So a sibling never has more than the nine parts that make them fully solid.
   prove Part.all.count(part => part.sibling == sibling) == 9 by { cases sibling }
 }
 
@@ -190,10 +191,6 @@ pub proof fn same_share(one: Cast, other: Cast, person: Person) {
 pub proof fn same_holders(one: Cast, other: Cast) {
   require every part: Part { one.holder(part) == other.holder(part) }
   claim one == other
-
-  prove every at in 0..Part.all.size { one.holders[at] == other.holders[at] } by {
-    prove one.holder(Part.all[at]) == other.holder(Part.all[at])
-  }
 }
 
 // A stranger who has only some of their parts in `saved` can be given any of the rest.

@@ -52,14 +52,26 @@ pub fn ending_of(cast: Cast) -> Ending {
     if not person.is_stranger and cast.share(person) == 0 { result is :spare_chair | :cuckoos }
   }
 
-  proof each_sibling_played()
   characters = family(cast)
+
+  // A sibling can only have vanished if a stranger has come.
+  prove every person: Person {
+    if not person.is_stranger and cast.share(person) == 0 {
+      characters.any(it => it.person.is_stranger)
+    }
+  } by {
+    played = Part.all.first_where(part => part.sibling == person)
+    prove played is some(part) and cast.holder(part).is_stranger
+  }
+
   prove if vanished(cast).first() is some(lost) { not lost.is_stranger and cast.share(lost) == 0 }
   if not characters.any(it => it.person.is_stranger) { return :as_it_was }
   if vanished(cast).size == siblings.size { return :cuckoos }
   if not vanished(cast).is_empty() { return :spare_chair }
 
   burdened = characters.filter(it => it.manner().is_burden)
+
+  // That list has everyone who is burdened, and nobody else.
   prove every person: Person {
     if is_burdened(cast, person) {
       any it in burdened { it.person == person }
@@ -78,11 +90,4 @@ pub fn ending_of(cast: Cast) -> Ending {
 pub proof fn one_ending_fits(cast: Cast, ending: Ending) {
   require describes(ending, cast)
   claim ending_of(cast) == ending
-}
-
-// So a sibling can only have vanished if a stranger has come.
-proof fn each_sibling_played() {
-  claim every person: Person {
-    person.is_stranger or any part: Part { part.sibling == person }
-  }
 }

@@ -75,7 +75,6 @@ fn Record.replay_gifts(self, edit week: Week, day: Day) {
   }
 
   for at, gift in @gifts {
-    invariant week.hour == :morning(day)
     invariant every saved: Week {
       if is_record_of(self, saved) and has_caught_up(old week.cast, saved.cast, Int(day)) {
         every part: Part {
@@ -87,6 +86,7 @@ fn Record.replay_gifts(self, edit week: Week, day: Day) {
     }
 
     if gift.to == day.stranger {
+      // The rules allowed this gift when it was first made, so they allow it again.
       prove every saved: Week {
         if is_record_of(self, saved) and has_caught_up(old week.cast, saved.cast, Int(day)) {
           week.cast.holder(gift.part) == gift.to or week.cast.obstacle(gift.part, gift.to) is none
@@ -136,21 +136,11 @@ pub proof fn reads_back(week: Week) {
   claim record_of(week).replay() == week
 
   replayed = record_of(week).replay()
-  each_stranger_comes()
-  prove has_caught_up(replayed.cast, week.cast, Day.all.size)
   same_holders(replayed.cast, week.cast)
-}
-
-proof fn each_stranger_comes() {
-  claim every person: Person {
-    not person.is_stranger or any day: Day { day.stranger == person }
-  }
 }
 
 // No earlier stranger has a part that's due to today's.
 proof fn is_unclaimed(cast: Cast, saved: Cast, part: Part, day: Day) {
   require has_caught_up(cast, saved, Int(day)) and saved.holder(part) == day.stranger
   claim cast.holder(part) == part.sibling
-
-  each_stranger_comes()
 }

@@ -40,7 +40,19 @@ pub fn seating(cast: Cast) -> List<Seat> {
   claim result.has(:mum)
   claim result.has(:you) == (ending_of(cast) == :room_for_all)
 
-  var seats = Person.all.sorted_by(it => it.born).filter_map(person => seat_of(cast, person))
+  eldest_first = Person.all.sorted_by(it => it.born)
+  var seats = eldest_first.filter_map(person => seat_of(cast, person))
+
+  // Each child's place is laid before Mum and you squeeze in, and no other is.
+  prove every person: Person {
+    (if character_of(cast, person) is some(character) { seats.has(:guest(character)) })
+      and (if not person.is_stranger and cast.share(person) == 0 {
+        seats.has(:empty_chair(person))
+      })
+  } by {
+    prove eldest_first.has(person)
+  }
+
   prove every seat in seats {
     any person: Person { seat_of(cast, person) == some(seat) }
   }
