@@ -24,28 +24,52 @@ It's written in Stet, whose pages are experimental. It has only been tried in Ch
 These are proved for every sequence of moves, including while a stranger is trying parts on.
 
 - **Every part belongs to exactly one person, who was alive and of a suitable age that year.**
-  Nobody has two parts in one anecdote.
+  Nobody has two parts in one anecdote. Each part's ages fit its story, so the driver is at least
+  17, the baby is at most 2, and a grown-up gives the speech.
 - The morning's stranger can take a part exactly when a real sibling holds it, it suits them, and
-  they aren't in that anecdote already. Parts never pass between real siblings.
+  they aren't in that anecdote already. They can give it back that morning. Parts never pass between
+  real siblings.
 - A stranger has no parts before their day. Once answered, they have none, or at least as many as
   they asked for, and those don't change while the answer stands. Turning one away returns just
   their parts.
+- **Once you sleep on it, it's for good.** Short of starting over, that day never comes round again,
+  and its stranger neither gains a part nor loses one. Thinking again only leads from an evening to
+  its own morning. Sleep skips no day, and does nothing until you've answered.
 - **A person's manner follows from the parts they now hold.** It's the kind of part that they have
-  most of, and a burden wins a tie. The parts that they're described by are their own.
-- **Nobody vanishes while holding a part.** Anyone with a part is at least 28% solid and is on the
-  reunion's guest list, and nobody else is on it. A sibling with fewer parts is always fainter.
+  most of, and a burden wins a tie. Their undertone is the next strongest kind. The parts that
+  they're described by are their own.
+- **Nobody vanishes while holding a part.** Anyone with a part is at least 28% solid, is on the
+  reunion's guest list once, and has a seat in the plan of the table. Nobody else is a guest, and
+  the empty chairs are just those of the siblings with no parts. A sibling with fewer parts is
+  always fainter.
+- You get the one ending that describes the family: who has come, who is lost and who is burdened.
+  An ending is found only by reaching it, stays found, and counts once.
+- A week that's saved, written as JSON and replayed is the same week. So a move on the saved week is
+  the move that the rules make. Replaying a save that's been edited by hand never crashes, and gives
+  a week that keeps the rules about who holds what.
+- The page only changes its save by a move or by beginning again, and it only throws away an
+  unfinished week after you've confirmed that. This proof rests on Stet's experimental model of pages.
 
-The proofs are about the functions in site/src/rules, and take its tables of years and ages as given.
+### Where the proofs stop
+
+All but the last are about the functions in site/src/rules, and no proof says what a view draws. They
+take the table of birth and death years, each anecdote's year and each part's kind as given. The ages
+that fit a story are a judgment, which `is_believable` sets down loosely. They trust the browser to
+keep the text that it's given, and if two tabs save at the same instant, one move may be lost.
+
 These things are only tested:
 
-- That the page draws and says what those functions return: the photograph, snapshots, cards,
-  diary and reunion.
-- That each telling names the right person and leaves no blank.
-- Which ending you get, and that all six can be reached.
-- That a saved week comes back as it was. A save is replayed through the rules, so one that's been
-  edited by hand can't break them.
+- That the photograph, snapshots, cards and reunion show the right people, as solid as they should
+  be and with the right expression. They're read back and compared with a plain model, for every
+  number of parts that a sibling can have, and for a fixed set of random weeks.
+- That each button makes the move that it names, and that a double click doesn't land on Go to bed.
+- Exactly who can hold each part, and at what age.
+- The order of the seats, and that nobody has two.
+- That each telling names the right person and leaves no blank, and that the diary, the sketches and
+  each guest's conduct follow from the parts.
+- That all six endings can be reached.
 
-How the pictures look has only been checked by eye.
+How the pictures look, and whether the writing suits each ending, have only been checked by eye.
 
 ## Choices where the brief was silent
 
@@ -58,8 +82,8 @@ How the pictures look has only been checked by eye.
 ## The code
 
 In site/src, rules/ has the rules and their claims, words/ has the writing, art/ draws the SVG, and
-views/ has the HTML. game.stet holds the state. rules/plays.tests has a way to each ending, if you
-want it spoiled.
+views/ has the HTML. game.stet holds the state, and model.tests says what the page should show of a
+person. rules/plays.tests has a way to each ending, if you want it spoiled.
 
 The page uses Stet's look, tabs, dialogs, tooltips and icons. It leaves out these parts:
 

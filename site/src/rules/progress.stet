@@ -20,7 +20,7 @@ pub fn Progress.new() -> Progress {
 }
 
 pub fn Progress.week(self) -> Week {
-  // No save can blank the page, however it's been edited.
+  // Any record can be replayed, however it's been edited.
   claim never panics
 
   @record.replay()
