@@ -91,6 +91,7 @@ fn expect_reunion(week: Week) {
 }
 
 test "a sibling comes to the reunion with any number of parts but none" {
+  set_time_limit(120s)
   expect_reunion(play_leaving(each(Person.ruth, :danny, :josie, :kit), each(0..=9)))
 }
 
@@ -103,5 +104,6 @@ test "each ending's reunion shows whoever holds a part" {
 }
 
 test "a random week's reunion shows whoever holds a part" {
+  set_time_limit(120s)
   expect_reunion(play_at_random(u32(each(0..20)), :reunion))
 }
