@@ -1,5 +1,6 @@
 import test_tabs { css, open_tab }
-import ./steps { open_monday, open_save, play_week, press_parts, slot_name }
+import ./rules/plays { play_at_random }
+import ./steps { open_monday, open_save, play_week, press_parts, save_unheard, slot_name }
 
 with test_tabs
 
@@ -12,6 +13,15 @@ test "a half-made offer survives a reload, and shows in another tab" {
   expect tab.texts(css(".tally")) == ["Felix needs 1 more"]
   other.click("Turn him away")
   expect tab.is_visible("There never was any Felix")
+}
+
+test "going to bed in a tab that's still on Monday doesn't make Thursday's answer final" {
+  tab = open_monday()
+  tab.click("Turn him away")
+  save_unheard(tab, play_at_random(3, :evening(:thursday)))
+  expect tab.is_visible("Monday night")
+  tab.click("Go to bed")
+  expect tab.texts(css("#diary .eyebrow")) == ["Thursday night"]
 }
 
 test "a save that was edited by hand can't break the rules" {

@@ -17,8 +17,13 @@ pub fn open_save(text: Str) -> BrowserTab {
   tab
 }
 
-pub fn open_week(week: Week) -> BrowserTab {
-  open_save(`{"record":` + json.encode(record_of(week)) + "}")
+fn save_of(week: Week) -> Text { `{"record":` + json.encode(record_of(week)) + "}" }
+
+pub fn open_week(week: Week) -> BrowserTab { open_save(save_of(week)) }
+
+// Saves a week as another tab would while this one is frozen, so this one doesn't hear of it.
+pub fn save_unheard(tab: BrowserTab, week: Week) {
+  tab.store(:local, slot_name, save_of(week), is_heard: false)
 }
 
 pub fn open_monday() -> BrowserTab {
