@@ -16,7 +16,8 @@ pub live endings_found = @progress.value.endings_found()
 pub live newcomer: Person? = @week.asking().map(day => day.stranger)
 
 pub fn play(move: Move) {
-  @progress.change(it => it.play(move))
+  seen = copy @week
+  _ = @progress.change(it => it.play(move, seen))
   if move is not :give(_) | :take_back(_) { turn_to_diary() }
 }
 

@@ -1,6 +1,10 @@
+import json
 import test_tabs { css, open_tab }
-import ./rules/plays { play_at_random }
-import ./steps { open_monday, open_save, play_week, press_parts, save_unheard, slot_name }
+import ./rules/plays { play_at_random, play_to }
+import ./rules/week { Day, Hour }
+import ./steps {
+  open_monday, open_save, open_week, play_week, press_parts, save_unheard, slot_name,
+}
 
 with test_tabs
 
@@ -22,6 +26,28 @@ test "going to bed in a tab that's still on Monday doesn't make Thursday's answe
   expect tab.is_visible("Monday night")
   tab.click("Go to bed")
   expect tab.texts(css("#diary .eyebrow")) == ["Thursday night"]
+}
+
+test "a press in an out-of-date tab changes nothing, and brings the tab up to date" {
+  set_time_limit(120s)
+  (shown, button) = each(
+    (Hour.prologue, ".diary .primary"),
+    (Hour.morning(:monday), "#part-drove button"),
+    (Hour.morning(:monday), ".choices button:first-child"),
+    (Hour.morning(:monday), ".choices .primary"),
+    (Hour.evening(:monday), ".diary .primary"),
+    (Hour.evening(:monday), ".diary button:not(.primary)"),
+    (Hour.reunion, ".endings button"),
+  )
+
+  // The saved week may be at the very same hour, with other gifts.
+  day = each(Day.monday, :saturday)
+  newer = play_at_random(3, each(Hour.morning(day), :evening(day)))
+  tab = open_week(play_to(:much_the_same, until: shown))
+  save_unheard(tab, newer)
+  tab.click(css(button))
+  expect json.decode<Progress>(tab.stored(:local, slot_name) else "").week() == newer
+  expect tab.screen() == open_tab("/").screen()
 }
 
 test "a save that was edited by hand can't break the rules" {

@@ -40,15 +40,17 @@ pub table gifts(ending: Ending, day: Day) -> List<Part> {
   _              | _          => []
 }
 
-pub fn play_to(ending: Ending) -> Week {
+pub fn play_to(ending: Ending, until: Hour = :reunion) -> Week {
   var week = Week()
-  week.sleep()
   for day in Day.all {
-    for part in gifts(ending, day) { week.give(part) }
-    if gifts(ending, day).is_empty() { week.turn_away() } else { week.welcome() }
+    if week.hour == until { return week }
     week.sleep()
+    for part in gifts(ending, day) { week.give(part) }
+    if week.hour == until { return week }
+    if gifts(ending, day).is_empty() { week.turn_away() } else { week.welcome() }
   }
 
+  if week.hour != until { week.sleep() }
   week
 }
 

@@ -43,13 +43,18 @@ fn after_move(week: Week, move: Move) -> Week {
   next
 }
 
-pub fn Progress.play(edit self, move: Move) {
-  // The week that's read back is the one that the rules made.
-  claim @week() == after_move((old self).week(), move)
+// `seen` is the week that the player was looking at, which another tab may have moved on from.
+// Returns whether the move was played.
+pub fn Progress.play(edit self, move: Move, seen: Week) -> Bool {
+  claim result == ((old self).week() == seen)
+
+  // The week that's read back is the one that the rules made of what the player saw, and a week
+  // that they haven't seen is left alone.
+  claim if result { @week() == after_move(seen, move) } else { identical(self, old self) }
 
   // An ending is found by reaching its reunion, and in no other way.
   claim every ending: Ending {
-    is_reached = @week().hour == :reunion and ending == ending_of(@week().cast)
+    is_reached = result and @week().hour == :reunion and ending == ending_of(@week().cast)
     @endings.has(ending) == ((old @endings).has(ending) or is_reached)
   }
 
@@ -59,6 +64,7 @@ pub fn Progress.play(edit self, move: Move) {
   proof reads_back(current)
   ending = ending_of(current.cast)
   if current.hour == :reunion and not @endings.has(ending) { @endings.push(ending) }
+  true
 }
 
 pub fn Progress.start_over(edit self) {
