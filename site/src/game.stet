@@ -15,10 +15,11 @@ pub live endings_found = @progress.value.endings_found()
 // The stranger who is waiting for an answer.
 pub live newcomer: Person? = @week.asking().map(day => day.stranger)
 
+// A tab that was frozen may be behind the save. Its press then only brings it up to date.
 pub fn play(move: Move) {
   seen = copy @week
-  _ = @progress.change(it => it.play(move, seen))
-  if move is not :give(_) | :take_back(_) { turn_to_diary() }
+  is_played = @progress.change(it => it.play(move, seen))
+  if not is_played or move is not :give(_) | :take_back(_) { turn_to_diary() }
 }
 
 // The endings that have been found are kept.

@@ -70,6 +70,16 @@ test "the week can still be played when nothing can be saved" {
   expect tab.texts(css(".chapter h2")) == ["More of Us, Much the Same"]
 }
 
+test "a tab that can no longer save isn't taken for an out-of-date one" {
+  tab = open_monday()
+  tab.set_storage_full(true)
+  press_parts(tab, [:drove, :cooked, :bowled])
+  tab.click("Welcome Felix")
+  tab.click("Go to bed")
+  expect tab.is_visible("Tuesday morning") and tab.count(css(".retold")) == 3
+  expect tab.has_text(css("[role=alert]"), "couldn't be saved")
+}
+
 test "starting over asks first" {
   tab = open_monday()
   press_parts(tab, [:drove])

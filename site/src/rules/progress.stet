@@ -59,6 +59,7 @@ pub fn Progress.play(edit self, move: Move, seen: Week) -> Bool {
   }
 
   var current = @week()
+  if current != seen { return false }
   current.play(move)
   @record = record_of(current)
   proof reads_back(current)
