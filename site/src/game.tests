@@ -63,6 +63,11 @@ test "a save that was edited by hand can't break the rules" {
   expect tab.count(css(".passage")) == 36 and tab.count(css(".retold")) == 0
 }
 
+test "you're told when your week and endings couldn't be read" {
+  tab = open_save(`{"record":{"hour":"reunion"},"endings":["cuckoos","from_a_later_version"]}`)
+  expect tab.has_text(css("[role=alert]"), "couldn’t be read")
+}
+
 test "the week can still be played when nothing can be saved" {
   tab = open_tab("/")
   tab.set_storage_full(true)
