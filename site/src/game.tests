@@ -1,5 +1,5 @@
 import json
-import test_tabs { css, open_tab }
+import test_tabs { css, open_tab, role }
 import ./rules/plays { play_at_random, play_to }
 import ./rules/week { Day, Hour }
 import ./steps {
@@ -65,8 +65,26 @@ test "a save that was edited by hand can't break the rules" {
 
 test "you're told when your week and endings couldn't be read" {
   tab = open_save(`{"record":{"hour":"reunion"},"endings":["cuckoos","from_a_later_version"]}`)
-  expect tab.has_text(css("[role=alert]"), "couldn’t be read")
+  expect tab.has_text(role(:alert), "couldn’t be read")
 }
+
+test "a damaged save either opens or is said to be lost, and then its text is kept" {
+  set_time_limit(120s)
+  whole = `{"record":{"hour":{"evening":"friday"},"gifts":[]},"endings":["cuckoos"]}`
+  at = each(0..=whole.size / 6) * 6
+  text = each("{whole[..at]}", "{whole[..at]} {whole[at..]}")
+  tab = open_save(text)
+  if tab.is_visible("Friday night") {
+    expect tab.count(role(:alert)) == 0
+    return
+  }
+
+  expect tab.has_text(role(:alert), "couldn’t be read")
+  tab.click("Go to bed")
+  expect tab.count(role(:alert)) == 0 and tab.stored(:local, "{slot_name}.unread") == text
+}
+
+test "a first visit has nothing to apologise for" { expect open_tab("/").count(role(:alert)) == 0 }
 
 test "the week can still be played when nothing can be saved" {
   tab = open_tab("/")
@@ -82,7 +100,7 @@ test "a tab that can no longer save isn't taken for an out-of-date one" {
   tab.click("Welcome Felix")
   tab.click("Go to bed")
   expect tab.is_visible("Tuesday morning") and tab.count(css(".retold")) == 3
-  expect tab.has_text(css("[role=alert]"), "couldn't be saved")
+  expect tab.has_text(role(:alert), "couldn't be saved")
 }
 
 test "starting over asks first" {
