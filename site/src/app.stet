@@ -17,6 +17,11 @@ view Page() {
   <div class="room light" id="top">
     <Masthead/>
     <main>
+      if game.is_save_unreadable {
+        <p class="alert warning" role="alert">
+          "Your saved week and endings couldn’t be read, so the story is starting afresh."
+        </p>
+      }
       if game.hour == :reunion { <Reunion/> }
       <div class="desk">
         <div class="mantel">

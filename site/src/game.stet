@@ -12,6 +12,9 @@ pub live cast = @week.cast
 pub live hour = @week.hour
 pub live endings_found = @progress.value.endings_found()
 
+// Something is saved that can't be read, so the page has begun afresh.
+pub live is_save_unreadable = @progress.is_unreadable
+
 // The stranger who is waiting for an answer.
 pub live newcomer: Person? = @week.asking().map(day => day.stranger)
 

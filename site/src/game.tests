@@ -68,20 +68,29 @@ test "you're told when your week and endings couldn't be read" {
   expect tab.has_text(role(:alert), "couldn’t be read")
 }
 
-test "a damaged save either opens or is said to be lost, and then its text is kept" {
+test "a damaged save is never lost without a copy, and you're told if it can't be read" {
   set_time_limit(120s)
   whole = `{"record":{"hour":{"evening":"friday"},"gifts":[]},"endings":["cuckoos"]}`
   at = each(0..=whole.size / 6) * 6
-  text = each("{whole[..at]}", "{whole[..at]} {whole[at..]}")
+  is_cut = each(true, false)
+  text = if is_cut { "{whole[..at]}" } else { "{whole[..at]} {whole[at..]}" }
+  is_intact = not is_cut and whole[..at].count(`"`) % 2 == 0
+
+  // A field with a damaged name is skipped, as a later version's extra field would be.
+  is_renamed = not is_cut
+    and ["record", "hour", "gifts", "endings"].any(it => not text.contains(`"` + it + `"`))
+
   tab = open_save(text)
-  if tab.is_visible("Friday night") {
-    expect tab.count(role(:alert)) == 0
+  is_unreadable = not is_intact and not is_renamed
+  expect tab.count(role(:alert), showing: "couldn’t be read") == if is_unreadable { 1 } else { 0 }
+  if is_intact {
+    expect tab.is_visible("Friday night")
     return
   }
 
-  expect tab.has_text(role(:alert), "couldn’t be read")
   tab.click("Go to bed")
-  expect tab.count(role(:alert)) == 0 and tab.stored(:local, "{slot_name}.unread") == text
+  backup = if is_renamed { "{slot_name}.replaced" } else { "{slot_name}.unread" }
+  expect tab.count(role(:alert)) == 0 and tab.stored(:local, backup) == text
 }
 
 test "a first visit has nothing to apologise for" { expect open_tab("/").count(role(:alert)) == 0 }
