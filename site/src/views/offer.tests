@@ -106,3 +106,16 @@ test "a double click gives a part once" {
   tab.double_click("Give to Felix: the one who drove")
   expect tab.texts(css(".tally")) == ["Felix needs 2 more"]
 }
+
+// On a short phone, Turn away comes up under Think again. A click's `detail` is its count.
+test "a slow double click on Think again doesn't throw away the offer" {
+  tab = open_monday()
+  tab.resize(360, 605)
+  press_parts(tab, [:drove, :cooked, :bowled])
+  tab.click("Welcome Felix")
+  first = tab.bounding_box("Think again")
+  tab.click("Think again")
+  expect tab.bounding_box("Turn him away").overlaps(first)
+  tab.fire_event("Turn him away", "click", detail: "2")
+  expect tab.count(css(".retold")) == 3
+}
