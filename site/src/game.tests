@@ -50,6 +50,22 @@ test "a press in an out-of-date tab changes nothing, and brings the tab up to da
   expect tab.screen() == open_tab("/").screen()
 }
 
+// Whatever was under the first click, the player never chose this button.
+test "the second half of a double click changes nothing, whichever button it lands on" {
+  set_time_limit(120s)
+  shown = each(Hour.prologue, :morning(:monday), :evening(:monday), :reunion)
+  tab = open_week(play_to(:much_the_same, until: shown))
+  saved = tab.stored(:local, slot_name)
+  buttons = css("main :is(.mantel, .sheaf, .answer) button")
+  labels = tab.texts(buttons).filter(label => tab.count(role(:button, label)) == 1)
+  gifts = tab.texts(css(".passage:has(.gift) .role")).map(it => css("button[aria-label$=': {it}']"))
+  expect labels.size + gifts.size == tab.count(buttons) and not labels.is_empty()
+  for button in labels + gifts {
+    tab.fire_event(button, "click", detail: "2")
+    expect tab.stored(:local, slot_name) == saved
+  }
+}
+
 test "a save that was edited by hand can't break the rules" {
   tab = open_monday()
   press_parts(tab, [:drove])
