@@ -19,7 +19,8 @@ pub live is_save_unreadable = @progress.is_unreadable
 pub live newcomer: Person? = @week.asking().map(day => day.stranger)
 
 // A tab that was frozen may be behind the save. Its press then only brings it up to date.
-pub fn play(move: Move) {
+pub fn play(move: Move, click: PointerEvent) {
+  if is_second(click) { return }
   seen = copy @week
   is_played = @progress.change(it => it.play(move, seen))
   if not is_played or move is not :give(_) | :take_back(_) { turn_to_diary() }
@@ -32,10 +33,14 @@ pub fn start_over() {
 }
 
 // This needs no confirmation, since it does nothing to a week that's still going on.
-pub fn live_again() {
+pub fn live_again(click: PointerEvent) {
+  if is_second(click) { return }
   @progress.change(it => it.live_again())
   turn_to_diary()
 }
+
+// The rest of a double click lands on whatever the first click put under the pointer.
+fn is_second(click: PointerEvent) -> Bool { click.click_count > 1 }
 
 // The button that was pressed has gone, and the news is at the top of the page.
 fn turn_to_diary() {

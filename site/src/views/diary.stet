@@ -60,16 +60,13 @@ view Evening(day: Day) {
   }
   <footer>
     <BedButton/>
-    <button on.click={game.play(:reconsider)}>"Think again"</button>
+    <button on.click={game.play(:reconsider, event)}>"Think again"</button>
     <small>"Once you sleep on it, it’s for good."</small>
   </footer>
 }
 
-// Sleep can't be undone, so the second half of a double click on some other button doesn't count.
 view BedButton() {
-  <button class="primary" on.click={if event.click_count < 2 { game.play(:sleep) }}>
-    "Go to bed"
-  </button>
+  <button class="primary" on.click={game.play(:sleep, event)}>"Go to bed"</button>
 }
 
 pub view Bulletin(stranger: Person) {

@@ -15,6 +15,6 @@ pub view Endings() {
         }
       }
     </ul>
-    <button class="primary" on.click={game.live_again()}>"Live the week again"</button>
+    <button class="primary" on.click={game.live_again(event)}>"Live the week again"</button>
   </section>
 }

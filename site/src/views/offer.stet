@@ -23,11 +23,7 @@ pub view GiftButton(part: Part, stranger: Person) {
     class="gift small"
     class.given={is_given}
     aria-label="{label}: {role(part)}"
-    on.click={
-      // A double click would undo the gift, or give whichever part had moved under the pointer.
-      if event.click_count > 1 { return }
-      if is_given { game.play(:take_back(part)) } else { game.play(:give(part)) }
-    }
+    on.click={game.play(if is_given { :take_back(part) } else { :give(part) }, event)}
   >
     {label}
   </button>
@@ -57,8 +53,12 @@ pub view AnswerBar(day: Day) {
       }
     </div>
     <div class="choices">
-      <button on.click={game.play(:turn_away)}>{fit("Turn [him] away", stranger)}</button>
-      <button class="primary" disabled={not game.week.can_welcome()} on.click={game.play(:welcome)}>
+      <button on.click={game.play(:turn_away, event)}>{fit("Turn [him] away", stranger)}</button>
+      <button
+        class="primary"
+        disabled={not game.week.can_welcome()}
+        on.click={game.play(:welcome, event)}
+      >
         "Welcome {stranger.called}"
       </button>
     </div>
