@@ -1,4 +1,4 @@
-import test_tabs { css }
+import test_tabs { BrowserTab, css }
 import ../steps { opacity, open_monday, press_parts, turn_away }
 
 with test_tabs
@@ -118,4 +118,18 @@ test "a slow double click on Think again doesn't throw away the offer" {
   expect tab.bounding_box("Turn him away").overlaps(first)
   tab.fire_event("Turn him away", "click", detail: "2")
   expect tab.count(css(".retold")) == 3
+}
+
+// The bar is at its tallest with news of all four siblings.
+fn open_with_tall_bar(width: Int, height: Int) -> BrowserTab {
+  tab = open_monday()
+  press_parts(tab, [:drove, :broke_window, :commentated, :wore_cosy])
+  tab.resize(width, height)
+  tab
+}
+
+test "at 400% zoom, the tabs and the bar don't cover the whole album" {
+  tab = open_with_tall_bar(320, 256)
+  tab.focus(css("#part-drove button"))
+  expect not tab.bounding_box(css(":focus")).overlaps(tab.bounding_box(css(".answer")))
 }
