@@ -133,3 +133,17 @@ test "at 400% zoom, the tabs and the bar don't cover the whole album" {
   tab.focus(css("#part-drove button"))
   expect not tab.bounding_box(css(":focus")).overlaps(tab.bounding_box(css(".answer")))
 }
+
+test "whichever gift has the focus is in plain view, in a window of any shape" {
+  set_time_limit(120s)
+  (width, height) =
+    each((320, 256), (320, 360), (320, 568), (601, 260), (667, 375), (901, 260), (1280, 200))
+  tab = open_with_tall_bar(width, height)
+  tab.focus(css("#part-held_baby button"))
+  for key in List.filled(12, "tab") + List.filled(6, "shift+tab") {
+    tab.press(key)
+    gift = tab.bounding_box(css(".gift:focus"))
+    expect -1.0 < gift.y and gift.y + gift.height < F64(height + 1)
+    expect not tab.bounding_boxes(css(".answer, .thumb-index")).any(bar => bar.overlaps(gift))
+  }
+}
