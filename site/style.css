@@ -86,6 +86,19 @@ h1, h2, h3 { font-weight: 400; letter-spacing: 0; }
   .room { padding-bottom: 11rem; }
 }
 
+/* On a phone the bar has a line for each person in the news. */
+@media (max-width: 600px) {
+  :root { scroll-padding-bottom: 12rem; }
+}
+
+/* Pinned bars would fill a window this small, so they scroll with the page. */
+@media (max-width: 600px) and (max-height: 22rem), (max-height: 16rem) {
+  :root { scroll-padding-bottom: 0; }
+  .room { padding-bottom: 0; }
+  .room button { scroll-margin-top: 0; }
+  .room :is(.thumb-index, .answer) { position: static; }
+}
+
 @media (prefers-reduced-motion: reduce) {
   * { animation: none !important; transition: none !important; }
 }
