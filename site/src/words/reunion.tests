@@ -1,5 +1,5 @@
-import ../rules/character { family }
-import ../rules/plays { play_at_random }
+import ../rules/character { character_of, family }
+import ../rules/plays { play_at_random, play_to }
 
 test "a guest does what their own parts lead them to, and nothing else" (seed: u32) {
   for guest in family(play_at_random(seed, :reunion).cast) {
@@ -19,4 +19,9 @@ test "no scene leaves a blank, whoever plays it" {
   for part in Part.all {
     expect Person.all.all(person => not fit(scene(part), person).contains("["))
   }
+}
+
+test "Otto doesn't both cycle to the reunion and park a car there" {
+  otto = character_of(play_to(:cuckoos).cast, :otto) else panic("Otto is welcomed")
+  expect conduct(otto).contains("had parked") and not conduct(otto).contains("cycled")
 }
