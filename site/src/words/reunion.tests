@@ -1,4 +1,5 @@
 import ../rules/character { character_of, family }
+import ../rules/parts { misfit }
 import ../rules/plays { play_at_random, play_to }
 
 test "a guest does what their own parts lead them to, and nothing else" (seed: u32) {
@@ -24,4 +25,19 @@ test "no scene leaves a blank, whoever plays it" {
 test "Otto doesn't both cycle to the reunion and park a car there" {
   otto = character_of(play_to(:cuckoos).cast, :otto) else panic("Otto is welcomed")
   expect conduct(otto).contains("had parked") and not conduct(otto).contains("cycled")
+}
+
+// These words settle how a guest travelled, and when they came. Each scene was written for its own
+// sibling, so only a stranger can be at odds with it.
+const ways = ["cycled", "the van", "train", "parked", "way of getting home"]
+const hours = ["at five", "at six", "at seven", "since five"]
+
+test "no stranger's entrance settles what a scene of theirs may say otherwise" {
+  for part in Part.all {
+    for person in Person.all.filter(it => it.is_stranger and misfit(it, part) is none) {
+      text = "{entrance(person)} {scene(part)}"
+      expect ways.count(way => text.contains(way)) <= 1
+      expect hours.count(hour => text.contains(hour)) <= 1
+    }
+  }
 }
