@@ -27,9 +27,9 @@ table entrance(person: Person) -> Str {
   :kit   => "Kit came from round the corner."
   :felix => "We heard Felix’s harmonica before we saw him."
   :nell  => "Nell came through the gap in the hedge, as she always has."
-  :gus   => "Gus arrived at six exactly, by his own watch."
+  :gus   => "Gus arrived on the dot, by his own watch."
   :iris  => "Iris came, although she died in 1989, and nobody liked to mention it."
-  :otto  => "Otto cycled, having proved that it was quicker."
+  :otto  => "Otto came by the back lane, having proved that it was quicker."
   :vera  => "Vera let herself in, wearing what I was wearing."
 }
 
