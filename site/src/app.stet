@@ -2,6 +2,7 @@ import widgets/dialog
 import widgets/tooltips
 import ./art/portrait { Portrait }
 import ./game
+import ./rules/progress { Progress }
 import ./views/diary { Diary }
 import ./views/endings { Endings }
 import ./views/masthead { Masthead }
@@ -12,6 +13,10 @@ import ./views/reunion { Reunion }
 // The save only changes in these ways, and an unfinished week only goes once you've agreed to that.
 claim never uses Storage.set except [game.play, game.start_over, game.live_again]
 claim before game.start_over() { dialog.confirm returned true }
+claim before Progress.start_over(_) { dialog.confirm returned true }
+
+// No handler puts a blank Progress in the save's place, which would lose the endings.
+claim never uses Progress.new except [game.progress]
 
 view Page() {
   <div class="room light" id="top">

@@ -139,6 +139,14 @@ test "starting over asks first" {
   expect tab.count(css(".retold")) == 0 and tab.is_disabled("Start over")
 }
 
+test "starting over keeps the endings that you've found" {
+  tab = open_save(`{"record":{"hour":{"morning":"friday"}},"endings":["cuckoos"]}`)
+  tab.click("Start over")
+  tab.click("Start the week over")
+  play_week(tab, :as_it_was)
+  expect tab.texts(css(".found")) == ["Just As It Was", "A Lovely Family"]
+}
+
 test "endings are collected across weeks, once each" {
   tab = open_tab("/")
   play_week(tab, :as_it_was)

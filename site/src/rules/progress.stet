@@ -79,7 +79,9 @@ pub fn Progress.live_again(edit self) {
   claim @endings == old @endings
   claim @week() == if (old self).week().hour == :reunion { Week() } else { (old self).week() }
 
-  if @week().hour == :reunion { @start_over() }
+  // This isn't by way of start_over, since the page may only call that after asking.
+  if @week().hour == :reunion { @record = record_of(Week()) }
+  proof reads_back(Week())
 }
 
 pub proof fn survives_json(progress: Progress) {
