@@ -55,6 +55,15 @@ pub fn Cast.obstacle(self, part: Part, person: Person) -> Obstacle? {
   spec is_on_offer = person.is_stranger and not @holder(part).is_stranger
   claim (result is none) == (is_on_offer and suits(person, part) and not is_in_anecdote)
 
+  // The reason that the player is given is true.
+  claim match result {
+    some(:not_a_stranger) => not person.is_stranger
+    some(:kept_by(keeper)) => keeper == @holder(part) and keeper.is_stranger
+    some(:unsuited(reason)) => misfit(person, part) == some(reason)
+    some(:already_in(other)) => other.anecdote == part.anecdote and @holder(other) == person
+    none => true
+  }
+
   if not person.is_stranger { return :not_a_stranger }
   if @holder(part).is_stranger { return :kept_by(@holder(part)) }
   if misfit(person, part) is some(reason) { return :unsuited(reason) }
@@ -119,6 +128,10 @@ pub fn Cast.presence(self, person: Person) -> Int {
 pub fn Cast.remaining(self) -> List<Person> {
   claim every person: Person {
     result.has(person) == (any part: Part { @holder(part) == person })
+  }
+
+  claim every later in 0..result.size {
+    every earlier in 0..later { result[earlier] != result[later] }
   }
 
   Person.all.filter(person => @share(person) > 0)

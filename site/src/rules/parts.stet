@@ -115,6 +115,16 @@ pub type Misfit = unborn | dead(since: Int) | too_young(age: Int) | too_old(age:
 pub fn misfit(person: Person, part: Part) -> Misfit? {
   claim (result is none) == suits(person, part)
 
+  // The reason that the player is given is true.
+  spec then = part.anecdote.year
+  claim match result {
+    some(:unborn) => then < person.born
+    some(:dead(since)) => person.died == some(since) and since < then
+    some(:too_young(years)) => years == then - person.born and 0 <= years < part.youngest
+    some(:too_old(years)) => years == then - person.born and years > part.oldest
+    none => true
+  }
+
   year = part.anecdote.year
   age = person.age_in(year)
   if age < 0 { return :unborn }

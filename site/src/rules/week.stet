@@ -201,6 +201,23 @@ pub fn Week.play(edit self, move: Move) {
     is_slept_on(@hour, day) == (is_slept_on(old @hour, day) or is_tonight)
   }
 
+  // Each move does what it's named for, when it belongs to the hour.
+  claim if old @hour is :morning(day) {
+    stranger = day.stranger
+    match move {
+      :give(part) => if (old @cast).obstacle(part, stranger) is none {
+        @cast.holder(part) == stranger
+      }
+      :take_back(part) => @cast.holder(part) != stranger
+      :welcome =>
+        identical(@cast, old @cast) and (@hour == :evening(day)) == (old self).can_welcome()
+      :turn_away => @hour == :evening(day) and @cast.share(stranger) == 0
+      :reconsider | :sleep => self == old self
+    }
+  }
+
+  claim if old @hour is :evening(day) { (@hour == :morning(day)) == (move == :reconsider) }
+
   match move {
     :give(part) => @give(part)
     :take_back(part) => @take_back(part)
