@@ -1,5 +1,5 @@
 import ./ending { Ending }
-import ./plays { play_to }
+import ./plays { play_at_random, play_to }
 
 fn place_cards(ending: Ending) -> Text {
   cards = seating(play_to(ending).cast).map(seat => match seat {
@@ -17,4 +17,26 @@ test place_cards {
   :spare_chair  => "Gus (Ruth) Mum Danny Josie Kit"
   :room_for_all => "Ruth Felix Danny Mum Josie Kit Nell you"
   :cuckoos      => "Gus (Ruth) Felix (Danny) Vera Mum Iris (Josie) Otto (Kit) Nell"
+}
+
+test "however many come, each has one seat, and the eldest sits first" {
+  var sizes = Set<Int>()
+  for seed in 0..400 {
+    cast = play_at_random(u32(seed), :reunion).cast
+    seats = seating(cast)
+    seated = seats.filter_map(seat => match seat {
+      :guest(character) => some(character.person)
+      :empty_chair(sibling) => some(sibling)
+      :mum | :you => none
+    })
+
+    eldest_first: List<Person> = [
+      :gus, :ruth, :felix, :danny, :vera, :iris, :josie, :otto, :kit, :nell,
+    ]
+    expect seated == eldest_first.filter(person => not person.is_stranger or cast.share(person) > 0)
+    expect seats.count(seat => seat == :mum) == 1 and seats.count(seat => seat == :you) <= 1
+    sizes.add(seated.size)
+  }
+
+  expect every size in 4..=9 { sizes.has(size) }
 }
