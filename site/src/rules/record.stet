@@ -1,5 +1,5 @@
-// What's saved of a week. Reading JSON doesn't check the claims on Cast or Week, so neither is
-// saved. This plain record is played back through their rules instead.
+// What's saved of a week. A saved Cast or Week that broke one claim couldn't be read at all, so
+// neither is saved. This plain record is played back through their rules instead.
 import json { Json }
 import ./cast { Cast, can_give_again, same_holders, same_share }
 import ./parts { Part }

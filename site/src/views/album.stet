@@ -68,7 +68,7 @@ view Passage(part: Part) {
         {before}
         if holder.is_stranger { <del>{part.sibling.called}</del> " " }
         <Name person={holder}/>
-        {after else ""}
+        {after else panic("every telling names its holder")}
       </p>
     </div>
     if game.newcomer is some(stranger) { <GiftButton part={part} stranger={stranger}/> }
