@@ -10,7 +10,8 @@ takes it has to live with it, and Danny fades a little. The last chapter is a re
 remains, with six endings.
 
 Press **Give to…** beside a part, in the album or on a character's card. Then welcome the stranger
-or turn them away. You can think again until you go to bed. The browser keeps your place.
+or turn them away. You can think again until you go to bed. The browser keeps your place, and the
+page tells you if that can't be saved or read.
 
     stet run --watch    # serves it at http://127.0.0.1:8080
     stet test           # needs Node 22.15 or later, and Chromium for a few tests
@@ -27,8 +28,8 @@ These are proved for every sequence of moves, including while a stranger is tryi
   Nobody has two parts in one anecdote. Each part's ages fit its story, so the driver is at least
   17, the baby is at most 2, and a grown-up gives the speech.
 - The morning's stranger can take a part exactly when a real sibling holds it, it suits them, and
-  they aren't in that anecdote already. They can give it back that morning. Parts never pass between
-  real siblings.
+  they aren't in that anecdote already. Otherwise the reason that's found is true. They can give it
+  back that morning. Parts never pass between real siblings.
 - A stranger has no parts before their day. Once answered, they have none, or at least as many as
   they asked for, and those don't change while the answer stands. Turning one away returns just
   their parts.
@@ -47,22 +48,29 @@ These are proved for every sequence of moves, including while a stranger is tryi
 - A week that's saved, written as JSON and replayed is the same week. So a move on the saved week is
   the move that the rules make. Replaying a save that's been edited by hand never crashes, and gives
   a week that keeps the rules about who holds what.
-- The page only changes its save by a move or by beginning again, and it only throws away an
-  unfinished week after you've confirmed that. This proof rests on Stet's experimental model of pages.
+- A move is played only if the saved week is the one that it was meant for.
+- The page only saves from its three functions for a move, starting over and living the week again.
+  It never puts a new, blank save in place of yours, and it only starts over after you've confirmed
+  that. Living the week again does nothing before the reunion. The claims about the page rest on
+  Stet's experimental model of pages.
 
 ### Where the proofs stop
 
 All but the last are about the functions in site/src/rules, and no proof says what a view draws. They
 take the table of birth and death years, each anecdote's year and each part's kind as given. The ages
 that fit a story are a judgment, which `is_believable` sets down loosely. They trust the browser to
-keep the text that it's given, and if two tabs save at the same instant, one move may be lost.
+keep the text that it's given, and if two tabs save at the same instant, one move may be lost. An
+ending stays found only while the save can be read.
 
 These things are only tested:
 
 - That the photograph, snapshots, cards and reunion show the right people, as solid as they should
   be and with the right expression. They're read back and compared with a plain model, for every
   number of parts that a sibling can have, and for a fixed set of random weeks.
-- That each button makes the move that it names, and that a double click doesn't land on Go to bed.
+- That each button makes the move that it names, on the week that's showing. So a press in an
+  out-of-date tab only brings it up to date, and the second half of a double click does nothing.
+- That you're told of a save that can't be read, and that the browser keeps a copy of its text.
+- That the bars never cover the gift that has the focus, in seven shapes of window.
 - Exactly who can hold each part, and at what age.
 - The order of the seats, and that nobody has two.
 - That each telling names the right person and leaves no blank, and that the diary, the sketches and
@@ -78,6 +86,10 @@ How the pictures look, and whether the writing suits each ending, have only been
 - A tie between two burdens, or two lighter kinds, goes to the first in the list in "How it works".
 - Someone counts as alive in the year of their birth and of their death. Iris died in 1989 and can
   have no later part, but if you welcome her she comes to the reunion anyway.
+- Earlier gifts may leave a stranger too few parts to be welcomed, and the page doesn't say so.
+- Turning a stranger away clears their offer, so if you think again, you pick their parts afresh.
+- A save with any value that can't be read is set aside whole, endings and all. A field whose name
+  the page doesn't know is skipped without a word, since a later version may have added it.
 
 ## The code
 
@@ -87,8 +99,8 @@ person. rules/plays.tests has a way to each ending, if you want it spoiled.
 
 The page uses Stet's look, tabs, dialogs, tooltips and icons. It leaves out these parts:
 
-- extra/undo, since an answer is meant to be final once you've slept, and until then each move has
-  its own button to take it back.
+- extra/undo, since an answer is meant to be final once you've slept, and until then a gift and an
+  answer each have their own button to take them back.
 - extra/sortable, since parts have no order to choose, and each can go to only one person a day.
 - extra/data_table, since a card's parts are a short list with nothing to sort or filter.
 - extra/zoomable, since the pictures have no detail to zoom in on.
