@@ -50,9 +50,9 @@ These are proved for every sequence of moves, including while a stranger is tryi
   a week that keeps the rules about who holds what.
 - A move is played only if the saved week is the one that it was meant for.
 - The page only saves from its three functions for a move, starting over and living the week again.
-  It never puts a new, blank save in place of yours, and it only starts over after you've confirmed
-  that. Living the week again does nothing before the reunion. The claims about the page rest on
-  Stet's experimental model of pages.
+  None of them makes a blank save of its own, and it only starts over after you've confirmed that.
+  Living the week again does nothing before the reunion. The claims about the page rest on Stet's
+  experimental model of pages.
 
 ### Where the proofs stop
 
@@ -70,7 +70,7 @@ These things are only tested:
 - That each button makes the move that it names, on the week that's showing. So a press in an
   out-of-date tab only brings it up to date, and the second half of a double click does nothing.
 - That you're told of a save that can't be read, and that the browser keeps a copy of its text.
-- That the bars never cover the gift that has the focus, in seven shapes of window.
+- That the bars never cover the album's focused button, in seven shapes of window.
 - Exactly who can hold each part, and at what age.
 - The order of the seats, and that nobody has two.
 - That each telling names the right person and leaves no blank, and that the diary, the sketches and
