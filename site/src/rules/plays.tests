@@ -54,6 +54,27 @@ pub fn play_to(ending: Ending, until: Hour = :reunion) -> Week {
   week
 }
 
+table crowding_gifts(day: Day) -> List<Part> {
+  :monday    => [:saved_fish, :found_comet, :gave_speech]
+  :tuesday   => [:baby, :carried_home, :left_behind, :not_woken]
+  :wednesday => [:bowled, :held_baby, :climbed_tower, :drove, :danced]
+  else       => []
+}
+
+// Plays to a Thursday morning where these days' strangers were welcomed. All three of them leave
+// too little room for Iris.
+pub fn play_crowded(welcomed: [Day] = [:monday, :tuesday, :wednesday]) -> Week {
+  var week = Week()
+  week.sleep()
+  for day in Day.all[..3] {
+    for part in crowding_gifts(day) { week.give(part) }
+    if welcomed.has(day) { week.welcome() } else { week.turn_away() }
+    week.sleep()
+  }
+
+  week
+}
+
 // Gives today's stranger some of these parts, in order, until they have `wanted` in all.
 fn give_up_to(edit week: Week, day: Day, parts: [Part], wanted: Int) {
   for part in parts {

@@ -1,5 +1,6 @@
 import test_tabs { BrowserTab, css }
-import ../steps { opacity, open_monday, press_parts, turn_away }
+import ../rules/plays { play_crowded }
+import ../steps { opacity, open_monday, open_week, press_parts, turn_away }
 
 with test_tabs
 
@@ -26,6 +27,32 @@ test "a stranger can be welcomed only with enough parts" {
   expect tab.texts(css(".tally")) == ["Felix has 4 parts"]
   tab.click("Welcome Felix")
   expect tab.is_visible("There has always been Felix") and tab.count(css(".gift")) == 0
+}
+
+const five_for_iris: List<Part> = [:broke_window, :said_word, :left_gate, :lit_fuse, :crossed_ice]
+
+test "the bar says all morning that too few stories have room" {
+  tab = open_week(play_crowded())
+  sentence = "Iris needs 6 parts, but only 5 stories have room for her"
+  expect tab.count(css(".gift")) == 11
+  expect tab.texts(css(".story:has(.gift) .eyebrow")) == ["1971", "1973", "1978", "1981", "1984"]
+  expect tab.texts(css(".tally")) == [sentence] and tab.count(css(".hint")) == 0
+  press_parts(tab, five_for_iris)
+  expect tab.texts(css(".tally")) == [sentence] and tab.is_disabled("Welcome Iris")
+  expect tab.texts(css(".news li")).has("Danny is still the black sheep, with 3 parts left.")
+  press_parts(tab, five_for_iris)
+  expect tab.texts(css(".tally")) == [sentence] and tab.count(css(".hint, .news")) == 0
+}
+
+test "the bar counts as usual when just enough stories have room" {
+  tab = open_week(play_crowded(welcomed: [:monday, :tuesday]))
+  expect tab.count(css(".story:has(.gift)")) == 6
+  expect tab.texts(css(".tally")) == ["Iris needs 6 parts"] and tab.count(css(".hint")) == 1
+  press_parts(tab, five_for_iris)
+  expect tab.texts(css(".tally")) == ["Iris needs 1 more"]
+  press_parts(tab, [:danced])
+  tab.click("Welcome Iris")
+  expect tab.is_visible("There has always been Iris")
 }
 
 test "the bar says what the gifts will make of everyone" {
