@@ -10,6 +10,13 @@ pub fn held_by(week: Week, person: Person) -> List<Part> {
   Part.all.filter(part => week.cast.holder(part) == person)
 }
 
+// The morning once its stranger has been offered every part in the album.
+pub fn with_all_offered(week: Week) -> Week {
+  var offered = copy week
+  for part in Part.all { offered.give(part) }
+  offered
+}
+
 // The sort is stable, so a tie goes to the first streak in the list.
 pub fn manner_of(week: Week, person: Person) -> Streak {
   parts = held_by(week, person)

@@ -1,5 +1,6 @@
 import test_tabs { BrowserTab, css }
-import ../rules/plays { play_crowded }
+import ../model { held_by, with_all_offered }
+import ../rules/plays { play_at_random, play_crowded }
 import ../steps { opacity, open_monday, open_week, press_parts, turn_away }
 
 with test_tabs
@@ -53,6 +54,34 @@ test "the bar counts as usual when just enough stories have room" {
   press_parts(tab, [:danced])
   tab.click("Welcome Iris")
   expect tab.is_visible("There has always been Iris")
+}
+
+test "in a random week, the bar asks for parts only if they can be found" {
+  set_time_limit(120s)
+  seed = each(0..36)
+  day = Day.all[seed % 6]
+  week = play_at_random(u32(seed), :morning(day))
+  (name, share) = (day.stranger.called, held_by(week, day.stranger).size)
+  most = held_by(with_all_offered(week), day.stranger).size
+  stories = match most {
+    0 => "no story has"
+    1 => "only 1 story has"
+    else => "only {most} stories have"
+  }
+
+  him = if day.stranger.kin == :brother { "him" } else { "her" }
+  expected = if most < day.asks {
+    "{name} needs {day.asks} parts, but {stories} room for {him}"
+  } else if share >= day.asks {
+    "{name} has {share} parts"
+  } else {
+    "{name} needs {day.asks - share} {if share == 0 { "parts" } else { "more" }}"
+  }
+
+  tab = open_week(week)
+  expect tab.texts(css(".tally")) == [expected]
+  expect tab.count(css(".hint")) == Int(share == 0 and most >= day.asks)
+  expect tab.count(css(".news")) == Int(share > 0)
 }
 
 test "the bar says what the gifts will make of everyone" {
