@@ -86,7 +86,9 @@ How the pictures look, and whether the writing suits each ending, have only been
 - A tie between two burdens, or two lighter kinds, goes to the first in the list in "How it works".
 - Someone counts as alive in the year of their birth and of their death. Iris died in 1989 and can
   have no later part, but if you welcome her she comes to the reunion anyway.
-- Earlier gifts may leave a stranger too few parts to be welcomed, and the page doesn't say so.
+- Earlier gifts may leave too little room to welcome a stranger. A story has room if they're trying
+  on one of its parts, or could be given one. When fewer stories have room than they ask for parts,
+  the bar says so all morning, in place of its count and its hint. Parts can still be tried on.
 - Turning a stranger away clears their offer, so if you think again, you pick their parts afresh.
 - A save with any value that can't be read is set aside whole, endings and all. A field whose name
   the page doesn't know is skipped without a word, since a later version may have added it.

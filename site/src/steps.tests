@@ -49,6 +49,13 @@ pub fn opacity(tab: BrowserTab, name: Str) -> Text? {
   tab.attribute(css(".sitter[data-person={name}]"), "opacity")
 }
 
+// The element is within a window of this height, and under neither of the pinned bars.
+pub fn expect_in_plain_view(tab: BrowserTab, selector: Str, height: Int) {
+  box = tab.bounding_box(css(selector))
+  expect -1.0 < box.y and box.y + box.height < F64(height + 1)
+  expect not tab.bounding_boxes(css(".answer, .thumb-index")).any(bar => bar.overlaps(box))
+}
+
 // Plays from the first screen to the reunion.
 pub fn play_week(tab: BrowserTab, ending: Ending) {
   tab.click("Go to bed")

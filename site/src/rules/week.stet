@@ -128,6 +128,13 @@ pub fn Week.can_welcome(self) -> Bool {
   @hour is :morning(day) and @cast.share(day.stranger) >= day.asks
 }
 
+// How many stories have room for the morning's stranger, if that's too few to welcome them.
+pub fn Week.scant_room(self) -> Int? {
+  day = try @asking()
+  room = @cast.room_for(day.stranger)
+  if room < day.asks { room } else { none }
+}
+
 pub fn Week.welcome(edit self) {
   claim identical(@cast, old @cast)
   claim if old @hour is :morning(day) {

@@ -20,6 +20,7 @@
 }
 
 .tally { flex: none; min-width: 9.5rem; font-size: .92rem; font-weight: 600; }
+.tally.crowded { flex-basis: clamp(9.5rem, 17vw, 15rem); }
 .slots { display: flex; gap: 3px; margin-bottom: .2rem; }
 .slots i { width: .85rem; height: 1.05rem; border: 1px dashed var(--faint-ink); transition: background .3s; }
 .slots .filled { border: 1px solid var(--ballpoint); background: var(--ballpoint); }
@@ -33,6 +34,7 @@
   .outlook { flex-basis: 100%; order: -1; }
   .outlook :global(.news), .hint { font-size: .76rem; }
   .tally { min-width: 0; font-size: .76rem; }
+  .tally.crowded { flex: 1 1 7rem; }
   .slots { gap: 2px; }
   .slots i { width: .45rem; height: .7rem; }
   .choices button { padding-inline: .55rem; font-size: .82rem; }

@@ -32,24 +32,27 @@ pub view GiftButton(part: Part, stranger: Person) {
 pub view AnswerBar(day: Day) {
   stranger = day.stranger
   share = game.cast.share(stranger)
+  scant_room = game.week.scant_room()
 
   <section class="answer paper" aria-label="Your answer">
-    <div class="tally">
+    <div class="tally" class.crowded={scant_room is not none}>
       <div class="slots" aria-hidden="true">
         for slot in 0..max(share, day.asks) { <i class.filled={slot < share}></i> }
       </div>
-      <p>{tally(day, share)}</p>
+      <p>
+        {if scant_room is some(room) { too_little_room(day, room) } else { tally(day, share) }}
+      </p>
     </div>
     <div class="outlook" role="status">
-      if share == 0 {
+      if share > 0 {
+        <Bulletin stranger={stranger}/>
+      } else if scant_room is none {
         <p class="hint">
           {fit(
             "Give [him] parts from the album. Your siblings are freed of what [he] takes, but they fade.",
             stranger,
           )}
         </p>
-      } else {
-        <Bulletin stranger={stranger}/>
       }
     </div>
     <div class="choices">
@@ -69,4 +72,14 @@ fn tally(day: Day, share: Int) -> Text {
   name = day.stranger.called
   if share == 0 { return "{name} needs {day.asks} parts" }
   if share < day.asks { "{name} needs {day.asks - share} more" } else { "{name} has {share} parts" }
+}
+
+fn too_little_room(day: Day, room: Int) -> Text {
+  stories = match room {
+    0 => "no story has"
+    1 => "only 1 story has"
+    else => "only {room} stories have"
+  }
+
+  fit("[name] needs {day.asks} parts, but {stories} room for [him]", day.stranger)
 }

@@ -1,7 +1,7 @@
 import test_tabs { BrowserTab, css }
 import ../model { held_by, with_all_offered }
 import ../rules/plays { play_at_random, play_crowded }
-import ../steps { opacity, open_monday, open_week, press_parts, turn_away }
+import ../steps { expect_in_plain_view, opacity, open_monday, open_week, press_parts, turn_away }
 
 with test_tabs
 
@@ -54,6 +54,16 @@ test "the bar counts as usual when just enough stories have room" {
   press_parts(tab, [:danced])
   tab.click("Welcome Iris")
   expect tab.is_visible("There has always been Iris")
+}
+
+test "the bar words one story, no story and a brother" {
+  (seed, day, sentence) = each(
+    (3, Day.saturday, "Vera needs 8 parts, but only 1 story has room for her"),
+    (38, Day.saturday, "Vera needs 8 parts, but no story has room for her"),
+    (10, Day.friday, "Otto needs 7 parts, but only 4 stories have room for him"),
+  )
+
+  expect open_week(play_at_random(u32(seed), :morning(day))).texts(css(".tally")) == [sentence]
 }
 
 test "in a random week, the bar asks for parts only if they can be found" {
@@ -190,16 +200,53 @@ test "at 400% zoom, the tabs and the bar don't cover the whole album" {
   expect not tab.bounding_box(css(":focus")).overlaps(tab.bounding_box(css(".answer")))
 }
 
+const window_shapes: List<(Int, Int)> = [
+  (320, 256), (320, 360), (320, 568), (601, 260), (667, 375), (901, 260), (1280, 200),
+]
+
 test "whichever gift has the focus is in plain view, in a window of any shape" {
   set_time_limit(120s)
-  (width, height) =
-    each((320, 256), (320, 360), (320, 568), (601, 260), (667, 375), (901, 260), (1280, 200))
+  (width, height) = window_shapes[each(0..window_shapes.size)]
   tab = open_with_tall_bar(width, height)
   tab.focus(css("#part-held_baby button"))
   for key in List.filled(12, "tab") + List.filled(6, "shift+tab") {
     tab.press(key)
-    gift = tab.bounding_box(css(".gift:focus"))
-    expect -1.0 < gift.y and gift.y + gift.height < F64(height + 1)
-    expect not tab.bounding_boxes(css(".answer, .thumb-index")).any(bar => bar.overlaps(gift))
+    expect_in_plain_view(tab, ".gift:focus", height)
+  }
+}
+
+// Iris has too little room, and is trying on a part from each sibling.
+fn open_with_crowded_bar(width: Int, height: Int) -> BrowserTab {
+  var week = play_crowded()
+  for part in [Part.broke_window, :said_word, :left_gate, :built_rocket, :wrote_letter] {
+    week.give(part)
+  }
+
+  tab = open_week(week)
+  tab.resize(width, height)
+  tab
+}
+
+test "a bar that tells of too little room doesn't cover the focused gift either" {
+  set_time_limit(120s)
+  (width, height) = window_shapes[each(0..window_shapes.size)]
+  tab = open_with_crowded_bar(width, height)
+  tab.focus(css("#part-broke_window button"))
+  for key in List.filled(4, "tab") + List.filled(4, "shift+tab") {
+    tab.press(key)
+    expect_in_plain_view(tab, ".gift:focus", height)
+  }
+}
+
+test "a phone shows all of the sentence about room, and both answers" {
+  set_time_limit(120s)
+  (width, height) = each((320, 568), (360, 740), (414, 800), (667, 375))
+  tab = open_with_crowded_bar(width, height)
+  boxes = tab.bounding_boxes(css(".tally p, .choices button"))
+  expect boxes.size == 3 and not tab.overflows_horizontally(css(".tally p"))
+  for box in boxes {
+    expect 0.0 <= box.x and box.x + box.width <= F64(width)
+    expect 0.0 <= box.y and box.y + box.height <= F64(height)
+    expect boxes.count(other => other.overlaps(box)) == 1
   }
 }
