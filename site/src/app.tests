@@ -5,7 +5,7 @@ import ./rules/parts { Part }
 import ./rules/people { Person }
 import ./rules/plays { play_at_random, play_leaving }
 import ./rules/week { Day, Hour, Week }
-import ./steps { open_monday, open_week, play_week, press_parts }
+import ./steps { expect_in_plain_view, open_monday, open_week, play_week, press_parts }
 import ./words/anecdotes { role, telling }
 import ./words/manners { epithet, sketch }
 
@@ -68,6 +68,15 @@ test "choosing a year scrolls to its story, just below the tabs" with test_tabs 
   tab = open_tab("/")
   tab.click("1986, The Comet")
   expect becomes_true(2s, () => 50.0 < tab.bounding_box(css("#story-comet")).y < 100.0)
+}
+
+test "Tab goes on from the story whose year was chosen" with test_tabs {
+  tab = open_monday()
+  tab.resize(1280, 800)
+  tab.press_in("1992, The Year of the Goose", "enter")
+  tab.press("tab")
+  expect tab.is_focused("Give to Felix: the one who cooked")
+  expect_in_plain_view(tab, ":focus", 800)
 }
 
 fn expect_portrait(tab: BrowserTab, week: Week) {
