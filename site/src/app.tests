@@ -1,9 +1,9 @@
 import test_tabs { BrowserTab, becomes_true, css, open_tab }
 import ./model { expect_drawn, held_by, manner_of, solidity }
 import ./rules/character { family }
-import ./rules/parts { Part }
+import ./rules/parts { Anecdote, Part }
 import ./rules/people { Person }
-import ./rules/plays { play_at_random, play_leaving }
+import ./rules/plays { play_at_random, play_crowded, play_leaving, play_to }
 import ./rules/week { Day, Hour, Week }
 import ./steps { expect_in_plain_view, open_monday, open_week, play_week, press_parts }
 import ./words/anecdotes { role, telling }
@@ -77,6 +77,46 @@ test "Tab goes on from the story whose year was chosen" with test_tabs {
   tab.press("tab")
   expect tab.is_focused("Give to Felix: the one who cooked")
   expect_in_plain_view(tab, ":focus", 800)
+}
+
+fn choose_year(tab: BrowserTab, anecdote: Anecdote) {
+  tab.press_in("{anecdote.year}, {anecdote.title}", "enter")
+}
+
+// In the crowded week most stories have no button, and none has after 1984.
+test "any year takes the focus to its story, and Tab to the next button from there" with test_tabs {
+  set_time_limit(120s)
+  week = each(play_to(:as_it_was, until: :morning(:monday)), play_crowded())
+  day = week.asking() else panic("it's a morning")
+  tab = open_week(week)
+  for anecdote in Anecdote.all {
+    choose_year(tab, anecdote)
+    expect tab.is_focused(css("#story-{anecdote.name}"))
+    tab.press("tab")
+    next = Part.all.first_where(part => {
+      part.anecdote.year >= anecdote.year and week.cast.obstacle(part, day.stranger) is none
+    })
+
+    button = next.map(part => "#part-{part.name} button") else ".choices button:first-child"
+    expect tab.is_focused(css(button))
+  }
+}
+
+// The row of years goes on a second line both on a phone and beside a narrow photograph.
+test "a chosen story starts just clear of the tabs, in a window of any width" with test_tabs {
+  set_time_limit(120s)
+  tab = open_monday()
+  for width in [320, 600, 601, 760, 901, 1100, 1280] {
+    tab.resize(width, 600)
+    for anecdote in [Anecdote.goose, :greenhouse] {
+      choose_year(tab, anecdote)
+      tabs = tab.bounding_box(css(".thumb-index"))
+      gap = tab.bounding_box(css("#story-{anecdote.name}")).y - (tabs.y + tabs.height)
+      expect -1.0 < gap < 40.0
+      tab.press("tab")
+      expect_in_plain_view(tab, "#story-{anecdote.name} .gift:focus", 600)
+    }
+  }
 }
 
 fn expect_portrait(tab: BrowserTab, week: Week) {
