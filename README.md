@@ -71,6 +71,8 @@ These things are only tested:
   out-of-date tab only brings it up to date, and the second half of a double click does nothing.
 - That you're told of a save that can't be read, and that the browser keeps a copy of its text.
 - That the bars never cover the album's focused button, in seven shapes of window.
+- That choosing a year puts the focus on its story, so that Tab goes on from there, and that the
+  story's top is clear of the tabs in seven widths of window.
 - Exactly who can hold each part, and at what age.
 - The order of the seats, and that nobody has two.
 - That each telling names the right person and leaves no blank, and that the diary, the sketches and

@@ -1,4 +1,5 @@
-.story { padding: 1.5rem 1.75rem; scroll-margin-top: 4.5rem; }
+/* The scroll margin clears the pinned tabs, even where the row of years wraps below them. */
+.story { padding: 1.5rem 1.75rem; scroll-margin-top: 5.5rem; }
 .story > header { display: flex; align-items: center; gap: 1.75rem; margin-bottom: 1.25rem; }
 .story .print { flex: 0 0 46%; padding: 7px; box-shadow: 0 1px 5px #0005; rotate: -1.5deg; }
 .story:nth-of-type(even) .print { order: 1; rotate: 1.5deg; }
@@ -37,7 +38,7 @@
 }
 
 @media (max-width: 600px) {
-  .story { padding: 1.1rem; scroll-margin-top: 5.5rem; }
+  .story { padding: 1.1rem; }
   .story:nth-of-type(even) .print { order: 0; }
   .story > header, .passage { flex-direction: column; align-items: stretch; }
 }

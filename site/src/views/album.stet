@@ -20,7 +20,7 @@ pub view Contents() {
         class="plain"
         aria-label="{anecdote.year}, {anecdote.title}"
         data-tip={anecdote.title}
-        on.click={Window.scroll_to("story-{anecdote.name}")}
+        on.click={turn_to(anecdote)}
       >
         "’{anecdote.year % 100}"
         <span>
@@ -31,6 +31,12 @@ pub view Contents() {
   </nav>
 }
 
+// The focus goes too, so that Tab carries on from the story.
+fn turn_to(anecdote: Anecdote) {
+  Window.focus("story-{anecdote.name}")
+  Window.scroll_to("story-{anecdote.name}")
+}
+
 view Mark(part: Part) {
   is_open = game.newcomer is some(stranger) and game.cast.obstacle(part, stranger) is none
 
@@ -38,7 +44,7 @@ view Mark(part: Part) {
 }
 
 view Story(anecdote: Anecdote) {
-  <article class="story paper" id="story-{anecdote.name}">
+  <article class="story paper" id="story-{anecdote.name}" tabindex="-1" aria-label={anecdote.title}>
     <header>
       <div class="print"><Snapshot cast={game.cast} anecdote={anecdote}/></div>
       <div>
