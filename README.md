@@ -91,7 +91,10 @@ How the pictures look, and whether the writing suits each ending, have only been
 - Earlier gifts may leave too little room to welcome a stranger. A story has room if they're trying
   on one of its parts, or could be given one. When fewer stories have room than they ask for parts,
   the bar says so all morning, in place of its count and its hint. Parts can still be tried on.
-- Turning a stranger away clears their offer, so if you think again, you pick their parts afresh.
+- Thinking again reopens the morning with the parts that the stranger had when you answered, even
+  if you turned them away with too few. While a refusal stands they hold nothing, and going to bed
+  or starting over forgets the offer. A refusal that was saved without its offer reopens with no
+  parts, and an offer that's edited by hand keeps the same rules as any gift.
 - A save with any value that can't be read is set aside whole, endings and all. A field whose name
   the page doesn't know is skipped without a word, since a later version may have added it.
 
