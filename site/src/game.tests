@@ -1,9 +1,9 @@
 import json
-import test_tabs { css, open_tab, role }
+import test_tabs { css, open_tab, role, wait }
 import ./rules/plays { play_at_random, play_to }
 import ./rules/week { Day, Hour }
 import ./steps {
-  open_monday, open_save, open_week, play_week, press_parts, save_unheard, slot_name,
+  open_monday, open_save, open_week, play_week, press_parts, save_unheard, slot_name, turn_away,
 }
 
 with test_tabs
@@ -17,6 +17,30 @@ test "a half-made offer survives a reload, and shows in another tab" {
   expect tab.texts(css(".tally")) == ["Felix needs 1 more"]
   other.click("Turn him away")
   expect tab.is_visible("There never was any Felix")
+}
+
+test "an offer that's refused in one tab comes back in another" {
+  tab = open_monday()
+  other = open_tab("/")
+  press_parts(tab, [:drove, :cooked])
+  tab.click("Turn him away")
+  other.click("Think again")
+  expect other.texts(css(".retold .role")) == ["the one who drove", "the one who cooked"]
+  expect tab.screen() == other.screen()
+}
+
+test "a tab that missed a change to the refused offer doesn't bring back the old one" {
+  tab = open_monday()
+  press_parts(tab, [:cooked])
+  tab.click("Turn him away")
+  var newer = play_to(:much_the_same, until: :morning(:monday))
+  newer.turn_away()
+  save_unheard(tab, newer)
+  tab.click("Think again")
+  expect tab.is_visible("Monday night")
+  wait(1s)
+  tab.click("Think again")
+  expect tab.texts(css(".tally")) == ["Felix has 3 parts"]
 }
 
 test "going to bed in a tab that's still on Monday doesn't make Thursday's answer final" {
@@ -170,4 +194,13 @@ test "a save from the first release still opens" {
   tab = open_save(`{"record":{"hour":{"morning":"monday"},"gifts":` + gifts + `},"endings":[]}`)
   expect tab.is_visible("Monday morning")
   expect tab.texts(css(".retold .role")) == ["the one who drove", "the one who cooked"]
+}
+
+test "a refusal that was saved before offers were kept reopens with no parts" {
+  tab = open_save(`{"record":{"hour":{"evening":"monday"},"gifts":[]},"endings":["cuckoos"]}`)
+  expect tab.is_visible("Monday night") and tab.count(role(:alert)) == 0
+  tab.click("Think again")
+  expect tab.texts(css(".tally")) == ["Felix needs 3 parts"]
+  turn_away(tab, 6)
+  expect tab.texts(css(".found")) == ["Just As It Was", "A Lovely Family"]
 }

@@ -9,24 +9,42 @@ import ./week { Day, Hour, Week }
 data Gift { part: Part, to: Person }
 Gift is Json
 
-pub type Record { hour: Hour = :prologue, gifts: List<Gift> = [] }
+// `offer` is what tonight's stranger was trying on, if they've been turned away.
+pub type Record { hour: Hour = :prologue, gifts: List<Gift> = [], offer: List<Gift> = [] }
 pub Record is Json
 
-// The record has this week's hour, and lists just the parts that its strangers hold.
+// Of all the gifts, those to this stranger are just the parts that they hold.
+spec fn lists_parts(gifts: [Gift], cast: Cast, stranger: Person) -> Bool {
+  every part: Part {
+    gifts.has(Gift { part, to: stranger }) == (cast.holder(part) == stranger)
+  }
+}
+
+// The record has this week's hour, the parts that its strangers hold, and tonight's refused offer.
 spec fn is_record_of(record: Record, week: Week) -> Bool {
-  record.hour == week.hour
-    and (every gift in record.gifts { week.cast.holder(gift.part) == gift.to })
-    and every part: Part {
-      to = week.cast.holder(part)
-      if to.is_stranger { record.gifts.has(Gift { part, to }) }
-    }
+  record.hour == week.hour and every day: Day {
+    lists_parts(record.gifts, week.cast, day.stranger)
+      and if week.hour == :evening(day) and week.refused is some(offered) {
+        lists_parts(record.offer, offered, day.stranger)
+      }
+  }
 }
 
 pub fn record_of(week: Week) -> Record {
   claim is_record_of(result, week)
 
-  gifts = Part.all.map(part => Gift { part, to: week.cast.holder(part) })
-  Record { hour: week.hour, gifts: gifts.filter(gift => gift.to.is_stranger) }
+  var record = Record { hour: week.hour, gifts: gifts_in(week.cast) }
+  if week.hour is :evening(day) and week.refused is some(offered) {
+    record.offer = gifts_in(offered).filter(gift => gift.to == day.stranger)
+  }
+
+  record
+}
+
+fn gifts_in(cast: Cast) -> List<Gift> {
+  claim every day: Day { lists_parts(result, cast, day.stranger) }
+
+  Part.all.map(part => Gift { part, to: cast.holder(part) }).filter(gift => gift.to.is_stranger)
 }
 
 // The strangers of the first `days` days have what they have in `saved`, and the rest have nothing.
@@ -39,11 +57,19 @@ spec fn has_caught_up(cast: Cast, saved: Cast, days: Int) -> Bool {
   }
 }
 
+// The week has got as far as `saved` had on this day's night.
+spec fn has_same_night(week: Week, saved: Week, day: Day) -> Bool {
+  has_caught_up(week.cast, saved.cast, Int(day) + 1)
+    and if saved.hour == :evening(day) { week.refused == saved.refused }
+}
+
 // A gift that the rules forbid is dropped, and a stranger who is left short is turned away.
 pub fn Record.replay(self) -> Week {
   claim result.hour == @hour
   claim every saved: Week {
-    if is_record_of(self, saved) { has_caught_up(result.cast, saved.cast, Day.all.size) }
+    if is_record_of(self, saved) {
+      has_caught_up(result.cast, saved.cast, Day.all.size) and result.refused == saved.refused
+    }
   }
 
   var week = Week()
@@ -51,13 +77,19 @@ pub fn Record.replay(self) -> Week {
     invariant week.hour == if at == 0 { Hour.prologue } else { Hour.evening(Day.all[at - 1]) }
     invariant at == 0 or @hour.has_answered(Day.all[at - 1])
     invariant every saved: Week {
-      if is_record_of(self, saved) { has_caught_up(week.cast, saved.cast, at) }
+      if is_record_of(self, saved) {
+        has_caught_up(week.cast, saved.cast, at)
+          and if week.hour == saved.hour { week.refused == saved.refused }
+      }
     }
 
     if not @hour.has_met(day) { break }
     week.sleep()
-    @replay_gifts(edit week, day)
-    if not @hour.has_answered(day) { break }
+    if not @hour.has_answered(day) {
+      replay_gifts(@gifts, edit week, day)
+      break
+    }
+
     @replay_answer(edit week, day)
   }
 
@@ -65,20 +97,20 @@ pub fn Record.replay(self) -> Week {
   week
 }
 
-fn Record.replay_gifts(self, edit week: Week, day: Day) {
+fn replay_gifts(gifts: [Gift], edit week: Week, day: Day) {
   proved require week.hour == :morning(day)
   claim week.hour == :morning(day)
-  claim every saved: Week {
-    if is_record_of(self, saved) and has_caught_up(old week.cast, saved.cast, Int(day)) {
-      has_caught_up(week.cast, saved.cast, Int(day) + 1)
+  claim every saved: Cast {
+    if lists_parts(gifts, saved, day.stranger) and has_caught_up(old week.cast, saved, Int(day)) {
+      has_caught_up(week.cast, saved, Int(day) + 1)
     }
   }
 
-  for at, gift in @gifts {
-    invariant every saved: Week {
-      if is_record_of(self, saved) and has_caught_up(old week.cast, saved.cast, Int(day)) {
+  for at, gift in gifts {
+    invariant every saved: Cast {
+      if lists_parts(gifts, saved, day.stranger) and has_caught_up(old week.cast, saved, Int(day)) {
         every part: Part {
-          is_given = @gifts[..at].has(Gift { part, to: day.stranger })
+          is_given = gifts[..at].has(Gift { part, to: day.stranger })
           week.cast.holder(part)
             == if is_given { day.stranger } else { (old week.cast).holder(part) }
         }
@@ -87,48 +119,58 @@ fn Record.replay_gifts(self, edit week: Week, day: Day) {
 
     if gift.to == day.stranger {
       // The rules allowed this gift when it was first made, so they allow it again.
-      prove every saved: Week {
-        if is_record_of(self, saved) and has_caught_up(old week.cast, saved.cast, Int(day)) {
+      prove every saved: Cast {
+        if lists_parts(gifts, saved, day.stranger)
+            and has_caught_up(old week.cast, saved, Int(day)) {
           week.cast.holder(gift.part) == gift.to or week.cast.obstacle(gift.part, gift.to) is none
         }
       } by {
-        prove saved.cast.holder(gift.part) == gift.to
+        prove saved.holder(gift.part) == gift.to
         prove (old week.cast).holder(gift.part) == gift.part.sibling by {
-          is_unclaimed(old week.cast, saved.cast, gift.part, day)
+          is_unclaimed(old week.cast, saved, gift.part, day)
         }
 
         prove every part: Part {
-          if week.cast.holder(part) == gift.to { saved.cast.holder(part) == gift.to }
+          if week.cast.holder(part) == gift.to { saved.holder(part) == gift.to }
         }
 
-        can_give_again(week.cast, saved.cast, gift.part)
+        can_give_again(week.cast, saved, gift.part)
       }
 
       week.give(gift.part)
     }
 
-    prove @gifts[..at + 1] == @gifts[..at] + [gift]
+    prove gifts[..at + 1] == gifts[..at] + [gift]
   }
 }
 
+// Gifts that are too few for a welcome don't become an offer, so they're tried on a copy.
 fn Record.replay_answer(self, edit week: Week, day: Day) {
-  proved require week.hour == :morning(day)
+  proved require week.hour == :morning(day) and @hour.has_answered(day)
   claim week.hour == :evening(day)
   claim every saved: Week {
-    if saved.hour.has_answered(day) and has_caught_up(old week.cast, saved.cast, Int(day) + 1) {
-      has_caught_up(week.cast, saved.cast, Int(day) + 1)
+    if is_record_of(self, saved) and has_caught_up(old week.cast, saved.cast, Int(day)) {
+      has_same_night(week, saved, day)
     }
   }
 
+  var gifted = copy week
+  replay_gifts(@gifts, edit gifted, day)
   prove every saved: Week {
-    if has_caught_up(week.cast, saved.cast, Int(day) + 1) {
-      week.cast.share(day.stranger) == saved.cast.share(day.stranger)
+    if has_caught_up(gifted.cast, saved.cast, Int(day) + 1) {
+      gifted.cast.share(day.stranger) == saved.cast.share(day.stranger)
     }
   } by {
-    same_share(week.cast, saved.cast, day.stranger)
+    same_share(gifted.cast, saved.cast, day.stranger)
   }
 
-  if week.can_welcome() { week.welcome() } else { week.turn_away() }
+  if gifted.can_welcome() {
+    week = gifted
+    week.welcome()
+  } else {
+    replay_gifts(@offer, edit week, day)
+    week.turn_away()
+  }
 }
 
 // Saving loses nothing, so what's proved of a Week holds from one move on the page to the next.

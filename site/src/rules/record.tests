@@ -1,5 +1,5 @@
 import ./ending { Ending }
-import ./plays { play_to }
+import ./plays { play_at_random, play_to }
 import ./week { Move }
 
 test "a week reads back as it was, after any moves" (days: List<(List<Part>, List<Move>)>) {
@@ -16,4 +16,33 @@ test "the prologue and each ending read back" (ending: Ending) {
   week = play_to(ending)
   expect json.decode<Record>(json.encode(record_of(week))).replay() == week
   expect record_of(Week()).replay() == Week()
+}
+
+fn to(stranger: Person, parts: [Part]) -> List<Gift> {
+  parts.map(part => Gift { part, to: stranger })
+}
+
+test "an offer that was edited by hand loses what the rules forbid" {
+  gifts = to(:felix, [:drove, :cooked, :lit_fuse])
+
+  // Felix has the first, she wasn't born for the second, and the last is in the same story as sang.
+  offer = to(:nell, [:cooked, :bowled, :baby, :baby, :sang, :left_behind]) + to(:gus, [:danced])
+  var week = Record { hour: :evening(:tuesday), gifts, offer }.replay()
+  expect week.turned_away() == [Person.nell]
+  week.reconsider()
+  expect week.cast.parts_of(:nell) == [Part.baby, :sang] and week.cast.share(:gus) == 0
+  expect week.cast.parts_of(:felix) == [Part.drove, :lit_fuse, :cooked]
+}
+
+test "an offer counts only on the night of a refusal" (seed: u32, hour: Hour, offer: List<Gift>) {
+  week = play_at_random(seed, hour)
+  edited = Record { ..record_of(week), offer: offer + gifts_in(play_to(:cuckoos).cast) }.replay()
+  expect edited.cast == week.cast
+  if week.refused is none { expect edited == week }
+}
+
+test "gifts that are too few for a welcome aren't taken for an offer" {
+  var week = Record { hour: :evening(:monday), gifts: to(:felix, [:drove]) }.replay()
+  week.reconsider()
+  expect week.cast == Cast()
 }

@@ -47,13 +47,28 @@ spec fn is_slept_on(hour: Hour, day: Day) -> Bool {
 
 // The parts that today's stranger is trying on are in the cast already, so a morning's
 // experiments keep the same rules as everything else.
-pub type Week { pub readonly cast: Cast = Cast(), pub readonly hour: Hour = :prologue }
+pub type Week {
+  pub readonly cast: Cast = Cast(),
+  pub readonly hour: Hour = :prologue,
+
+  // The cast as it was when tonight's stranger was turned away, in case you think again.
+  pub readonly refused: Cast? = none,
+}
   claim every day: Day { @hour.has_met(day) or @cast.share(day.stranger) == 0 }
 
   // A stranger who has been answered has either nothing, or all that they asked for.
   claim every day: Day {
     share = @cast.share(day.stranger)
     if @hour.has_answered(day) { share == 0 or share >= day.asks }
+  }
+
+  // An offer is kept just for the night of its refusal, and differs only by that stranger's parts.
+  claim (@refused is not none) == (@hour is :evening(day) and @cast.share(day.stranger) == 0)
+  claim if @refused is some(offered) and @hour is :evening(day) {
+    every part: Part {
+      holder = offered.holder(part)
+      @cast.holder(part) == if holder == day.stranger { part.sibling } else { holder }
+    }
   }
 
   // Once you sleep on it, it's for good, whatever moves are added later.
@@ -149,7 +164,7 @@ pub fn Week.welcome(edit self) {
 // Whatever the stranger was trying on goes back to the siblings.
 pub fn Week.turn_away(edit self) {
   claim if old @hour is :morning(day) {
-    @hour == :evening(day) and every part: Part {
+    @hour == :evening(day) and @refused == some(old @cast) and every part: Part {
       holder = (old @cast).holder(part)
       @cast.holder(part) == if holder == day.stranger { part.sibling } else { holder }
     }
@@ -158,17 +173,20 @@ pub fn Week.turn_away(edit self) {
   }
 
   day = @asking() else return
+  @refused = @cast
   @cast = @cast.without(day.stranger)
   proof other_shares_stay(old @cast, @cast, day.stranger)
   @hour = :evening(day)
 }
 
-// An answer can be changed until you've slept on it.
+// An answer can be changed until you've slept on it. A refused offer comes back.
 pub fn Week.reconsider(edit self) {
-  claim identical(@cast, old @cast)
+  claim identical(@cast, (old @refused) else (old @cast))
   claim @hour == if old @hour is :evening(day) { Hour.morning(day) } else { old @hour }
 
-  if @hour is :evening(day) { @hour = :morning(day) }
+  :evening(day) = @hour else return
+  if @refused.take() is some(offered) { @cast = offered }
+  @hour = :morning(day)
 }
 
 pub fn Week.sleep(edit self) {
@@ -182,6 +200,7 @@ pub fn Week.sleep(edit self) {
     :morning(_) | :reunion => @hour == old @hour
   }
 
+  @refused = none
   @hour = match @hour {
     :prologue => :morning(:monday)
     :evening(day) => if Day.all.get(Int(day) + 1) is some(next) { :morning(next) } else { :reunion }
@@ -195,7 +214,7 @@ pub type Move = give(Part) | take_back(Part) | welcome | turn_away | reconsider 
 pub fn Week.play(edit self, move: Move) {
   // While a stranger's answer stands, they neither lose a part nor gain one.
   claim every day: Day {
-    if (old @hour).has_answered(day) {
+    if (old @hour).has_answered(day) and @hour.has_answered(day) {
       every part: Part {
         (@cast.holder(part) == day.stranger) == ((old @cast).holder(part) == day.stranger)
       }

@@ -1,6 +1,6 @@
 import ./ending { Ending }
 import ./parts { misfit }
-import ./plays { play_to }
+import ./plays { play_at_random, play_to }
 
 fn monday_with(gifts: [Part]) -> Week {
   var week = Week()
@@ -42,6 +42,16 @@ test "an answer can be changed that evening, but not the next day" {
   week.turn_away()
   expect week.hour == :evening(:tuesday)
   expect week.cast.parts_of(:felix) == [Part.left_gate, :lit_fuse, :cooked]
+}
+
+test "either answer, thought better of, leaves the morning as it was" (seed: u32, day: Day) {
+  morning = play_at_random(seed, :morning(day))
+  var week = copy morning
+  for answer in [Move.turn_away, :welcome, :turn_away] {
+    week.play(answer)
+    week.play(:reconsider)
+    expect week == morning
+  }
 }
 
 test "six answers lead to the reunion" {

@@ -137,6 +137,54 @@ test "thinking again reopens the morning with the gifts still in place" {
   expect tab.texts(css(".tally")) == ["Felix has 3 parts"]
 }
 
+fn retold(tab: BrowserTab) -> List<Text> { tab.texts(css(".retold .role")) }
+
+// The number of parts on each character's card.
+fn shares(tab: BrowserTab) -> List<Text> {
+  tab.click("Characters")
+  cards = tab.texts(css(".character .eyebrow")).map(it => "{it.words().list()[3]}")
+  tab.click("Album")
+  cards
+}
+
+test "a refused offer comes back each time you think again, until you sleep on it" {
+  tab = open_monday()
+  press_parts(tab, [:drove, :cooked, :broke_window])
+  tab.click("Turn him away")
+  expect shares(tab) == ["9", "9", "9", "9"] and retold(tab).is_empty()
+  expect tab.count(css(".sitter[data-person=felix]")) == 0
+  tab.reload()
+  tab.click("Think again")
+  expect tab.texts(css(".tally")) == ["Felix has 3 parts"]
+  expect retold(tab) == ["the one who broke the window", "the one who drove", "the one who cooked"]
+  expect shares(tab) == ["7", "8", "9", "9", "3"]
+  expect tab.count(css(".sitter[data-person=felix]")) == 1
+
+  press_parts(tab, [:cooked])
+  tab.click("Turn him away")
+  tab.click("Think again")
+  expect tab.texts(css(".tally")) == ["Felix needs 1 more"]
+  expect retold(tab) == ["the one who broke the window", "the one who drove"]
+
+  turn_away(tab, 1)
+  expect tab.texts(css(".tally")) == ["Nell needs 4 parts"] and retold(tab).is_empty()
+  tab.click("Turn her away")
+  tab.click("Think again")
+  expect tab.texts(css(".tally")) == ["Nell needs 4 parts"] and retold(tab).is_empty()
+}
+
+test "starting over forgets a refused offer" {
+  tab = open_monday()
+  press_parts(tab, [:drove])
+  tab.click("Turn him away")
+  tab.click("Start over")
+  tab.click("Start the week over")
+  tab.click("Go to bed")
+  tab.click("Turn him away")
+  tab.click("Think again")
+  expect tab.texts(css(".tally")) == ["Felix needs 3 parts"]
+}
+
 test "a sibling stays in the photograph until their last part goes, and you're warned" {
   tab = open_monday()
   turn_away(tab, 2)
