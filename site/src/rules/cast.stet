@@ -179,14 +179,18 @@ proof fn siblings_played_apart() {
   }
 }
 
-// A stranger's share is unchanged by what happens to other people's parts.
-pub proof fn other_shares_stay(before: Cast, after: Cast, mover: Person) {
-  require every part: Part {
+// The casts differ only by parts that have passed between this stranger and the siblings.
+pub spec fn changes_only(before: Cast, after: Cast, mover: Person) -> Bool {
+  every part: Part {
     before.holder(part) == after.holder(part)
       or (before.holder(part) == mover and not after.holder(part).is_stranger)
       or (after.holder(part) == mover and not before.holder(part).is_stranger)
   }
+}
 
+// A stranger's share is unchanged by what happens to other people's parts.
+pub proof fn other_shares_stay(before: Cast, after: Cast, mover: Person) {
+  require changes_only(before, after, mover)
   claim every person: Person {
     if person.is_stranger and person != mover { after.share(person) == before.share(person) }
   }

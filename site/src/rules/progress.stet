@@ -2,7 +2,7 @@
 import json { Json }
 import ./ending { Ending, ending_of }
 import ./record { Record, reads_back, record_of }
-import ./week { Move, Week }
+import ./week { Move, Week, after_move }
 
 pub type Progress { record: Record = record_of(Week()), endings: List<Ending> = [] }
   // An ending that's been found stays found.
@@ -34,13 +34,6 @@ pub fn Progress.endings_found(self) -> List<Ending> {
   }
 
   Ending.all.filter(ending => @endings.has(ending))
-}
-
-// This is only for claims, which can't call a method that edits.
-fn after_move(week: Week, move: Move) -> Week {
-  var next = copy week
-  next.play(move)
-  next
 }
 
 // `seen` is the week that the player was looking at, which another tab may have moved on from.

@@ -1,7 +1,7 @@
 // What's saved of a week. A saved Cast or Week that broke one claim couldn't be read at all, so
 // neither is saved. This plain record is played back through their rules instead.
 import json { Json }
-import ./cast { Cast, can_give_again, same_holders, same_share }
+import ./cast { Cast, can_give_again, changes_only, same_holders, same_share }
 import ./parts { Part }
 import ./people { Person }
 import ./week { Day, Hour, Week }
@@ -100,6 +100,7 @@ pub fn Record.replay(self) -> Week {
 fn replay_gifts(gifts: [Gift], edit week: Week, day: Day) {
   proved require week.hour == :morning(day)
   claim week.hour == :morning(day)
+  claim changes_only(old week.cast, week.cast, day.stranger)
   claim every saved: Cast {
     if lists_parts(gifts, saved, day.stranger) and has_caught_up(old week.cast, saved, Int(day)) {
       has_caught_up(week.cast, saved, Int(day) + 1)
@@ -107,6 +108,7 @@ fn replay_gifts(gifts: [Gift], edit week: Week, day: Day) {
   }
 
   for at, gift in gifts {
+    invariant changes_only(old week.cast, week.cast, day.stranger)
     invariant every saved: Cast {
       if lists_parts(gifts, saved, day.stranger) and has_caught_up(old week.cast, saved, Int(day)) {
         every part: Part {
@@ -169,6 +171,18 @@ fn Record.replay_answer(self, edit week: Week, day: Day) {
     week.welcome()
   } else {
     replay_gifts(@offer, edit week, day)
+    prove every saved: Week {
+      if is_record_of(self, saved) and has_caught_up(old week.cast, saved.cast, Int(day)) {
+        saved.cast.share(day.stranger) == 0
+          and if saved.hour == :evening(day) { saved.refused == some(week.cast) }
+      }
+    } by {
+      prove saved.cast.share(day.stranger) == 0
+      if saved.hour == :evening(day) and saved.refused is some(offered) {
+        is_whole_offer(old week.cast, week.cast, saved, offered, day)
+      }
+    }
+
     week.turn_away()
   }
 }
@@ -185,4 +199,21 @@ pub proof fn reads_back(week: Week) {
 proof fn is_unclaimed(cast: Cast, saved: Cast, part: Part, day: Day) {
   require has_caught_up(cast, saved, Int(day)) and saved.holder(part) == day.stranger
   claim cast.holder(part) == part.sibling
+}
+
+// A refused offer has the saved week's earlier gifts and no later ones, so once its own day has
+// caught up, the cast is the one that was refused.
+proof fn is_whole_offer(before: Cast, after: Cast, saved: Week, offered: Cast, day: Day) {
+  require saved.hour == :evening(day) and saved.refused == some(offered)
+  require has_caught_up(before, saved.cast, Int(day))
+  require if has_caught_up(before, offered, Int(day)) {
+    has_caught_up(after, offered, Int(day) + 1)
+  }
+
+  claim after == offered
+
+  prove changes_only(saved.cast, offered, day.stranger)
+  prove has_caught_up(before, offered, Int(day))
+
+  same_holders(after, offered)
 }

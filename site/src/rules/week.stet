@@ -186,6 +186,7 @@ pub fn Week.reconsider(edit self) {
 
   :evening(day) = @hour else return
   if @refused.take() is some(offered) { @cast = offered }
+  proof other_shares_stay(old @cast, @cast, day.stranger)
   @hour = :morning(day)
 }
 
@@ -244,6 +245,14 @@ pub fn Week.play(edit self, move: Move) {
 
   claim if old @hour is :evening(day) { (@hour == :morning(day)) == (move == :reconsider) }
 
+  // Nothing but thinking again on its own night gives a part to a stranger who was turned away.
+  claim every day: Day {
+    is_reopened = move == :reconsider and old @hour == :evening(day)
+    if (old self).turned_away().has(day.stranger) and not is_reopened {
+      @turned_away().has(day.stranger) and every part: Part { @cast.holder(part) != day.stranger }
+    }
+  }
+
   match move {
     :give(part) => @give(part)
     :take_back(part) => @take_back(part)
@@ -252,6 +261,19 @@ pub fn Week.play(edit self, move: Move) {
     :reconsider => @reconsider()
     :sleep => @sleep()
   }
+}
+
+// Whichever answer you give, thinking again leaves the morning just as it was.
+pub proof fn answers_can_be_undone(morning: Week, answer: Move) {
+  require morning.hour is :morning(_) and (answer == :welcome or answer == :turn_away)
+  claim after_move(after_move(morning, answer), :reconsider) == morning
+}
+
+// This is only for claims, which can't call a method that edits.
+pub fn after_move(week: Week, move: Move) -> Week {
+  var next = copy week
+  next.play(move)
+  next
 }
 
 pub fn Week.turned_away(self) -> List<Person> {
