@@ -10,8 +10,8 @@ takes it has to live with it, and Danny fades a little. The last chapter is a re
 remains, with six endings.
 
 Press **Give to…** beside a part, in the album or on a character's card. Then welcome the stranger
-or turn them away. You can think again until you go to bed. The browser keeps your place, and the
-page tells you if that can't be saved or read.
+or turn them away. You can think again until you go to bed, so you can read both nights before you
+choose. The browser keeps your place, and the page tells you if that can't be saved or read.
 
     stet run --watch    # serves it at http://127.0.0.1:8080
     stet test           # needs Node 22.15 or later, and Chromium for a few tests
@@ -33,6 +33,11 @@ These are proved for every sequence of moves, including while a stranger is tryi
 - A stranger has no parts before their day. Once answered, they have none, or at least as many as
   they asked for, and those don't change while the answer stands. Turning one away returns just
   their parts.
+- **A stranger is found to have too little room exactly when no choice of parts that morning could
+  welcome them.** The number of stories that's found is then the most parts that they could have,
+  and it stays the same all morning.
+- **Answering and then thinking again leaves the morning just as it was,** whichever the answer. A
+  stranger who has been turned away holds no part, and their offer is kept only for that night.
 - **Once you sleep on it, it's for good.** Short of starting over, that day never comes round again,
   and its stranger neither gains a part nor loses one. Thinking again only leads from an evening to
   its own morning. Sleep skips no day, and does nothing until you've answered.
@@ -70,6 +75,9 @@ These things are only tested:
 - That each button makes the move that it names, on the week that's showing. So a press in an
   out-of-date tab only brings it up to date, and the second half of a double click does nothing.
 - That you're told of a save that can't be read, and that the browser keeps a copy of its text.
+- That the bar tells of too little room just when it's found, in the right words, and that a phone
+  shows all of that sentence and both answers.
+- That a save from before offers were kept still opens, with its endings.
 - That the bars never cover the album's focused button, in seven shapes of window.
 - That choosing a year puts the focus on its story, so that Tab goes on from there, and that the
   story's top is clear of the tabs in seven widths of window.

@@ -1,5 +1,5 @@
 // Who holds each part, and how much of each person the photograph shows as a result.
-import ./parts { Anecdote, Misfit, Part, misfit, suits }
+import ./parts { Misfit, Part, misfit, suits }
 import ./people { Person }
 
 // There's one holder for each part, so a part can't be shared or left with nobody.
@@ -70,19 +70,6 @@ pub fn Cast.obstacle(self, part: Part, person: Person) -> Obstacle? {
   played =
     Part.all.first_where(other => other.anecdote == part.anecdote and @holder(other) == person)
   played.map(other => Obstacle.already_in(other))
-}
-
-// The stranger has one of this story's parts, or could be given one.
-fn Cast.has_room(self, anecdote: Anecdote, stranger: Person) -> Bool {
-  Part.all.any(part => {
-    is_open = @holder(part) == stranger or @obstacle(part, stranger) is none
-    part.anecdote == anecdote and is_open
-  })
-}
-
-// How many stories have room for a stranger.
-pub fn Cast.room_for(self, stranger: Person) -> Int {
-  Anecdote.all.count(anecdote => @has_room(anecdote, stranger))
 }
 
 // Returns false, and changes nothing, if there's an obstacle.

@@ -1,6 +1,6 @@
 // The week: a stranger each morning, your answer by evening, and the reunion on Sunday.
 import json { Json }
-import ./cast { Cast, other_shares_stay }
+import ./cast { Cast, changes_only, other_shares_stay }
 import ./parts { Part }
 import ./people { Person }
 
@@ -143,13 +143,6 @@ pub fn Week.can_welcome(self) -> Bool {
   @hour is :morning(day) and @cast.share(day.stranger) >= day.asks
 }
 
-// How many stories have room for the morning's stranger, if that's too few to welcome them.
-pub fn Week.scant_room(self) -> Int? {
-  day = try @asking()
-  room = @cast.room_for(day.stranger)
-  if room < day.asks { room } else { none }
-}
-
 pub fn Week.welcome(edit self) {
   claim identical(@cast, old @cast)
   claim if old @hour is :morning(day) {
@@ -227,6 +220,9 @@ pub fn Week.play(edit self, move: Move) {
     is_tonight = move == :sleep and old @hour == :evening(day)
     is_slept_on(@hour, day) == (is_slept_on(old @hour, day) or is_tonight)
   }
+
+  // A morning's moves touch no other stranger's parts.
+  claim if old @hour is :morning(day) { changes_only(old @cast, @cast, day.stranger) }
 
   // Each move does what it's named for, when it belongs to the hour.
   claim if old @hour is :morning(day) {

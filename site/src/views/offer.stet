@@ -2,6 +2,7 @@
 import ../game
 import ../rules/parts { Part }
 import ../rules/people { Person }
+import ../rules/room { scant_room }
 import ../rules/week { Day }
 import ../words/anecdotes { role }
 import ../words/news { excuse }
@@ -32,21 +33,21 @@ pub view GiftButton(part: Part, stranger: Person) {
 pub view AnswerBar(day: Day) {
   stranger = day.stranger
   share = game.cast.share(stranger)
-  scant_room = game.week.scant_room()
+  scant = scant_room(game.week)
 
   <section class="answer paper" aria-label="Your answer">
-    <div class="tally" class.crowded={scant_room is not none}>
+    <div class="tally" class.crowded={scant is not none}>
       <div class="slots" aria-hidden="true">
         for slot in 0..max(share, day.asks) { <i class.filled={slot < share}></i> }
       </div>
       <p>
-        {if scant_room is some(room) { too_little_room(day, room) } else { tally(day, share) }}
+        {if scant is some(room) { too_little_room(day, room) } else { tally(day, share) }}
       </p>
     </div>
     <div class="outlook" role="status">
       if share > 0 {
         <Bulletin stranger={stranger}/>
-      } else if scant_room is none {
+      } else if scant is none {
         <p class="hint">
           {fit(
             "Give [him] parts from the album. Your siblings are freed of what [he] takes, but they fade.",

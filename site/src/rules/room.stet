@@ -1,0 +1,177 @@
+// Whether the album still has room for the morning's stranger, who can have one part in each story.
+import ./cast { Cast, changes_only }
+import ./parts { Anecdote, Part, suits }
+import ./people { Person }
+import ./week { Day, Move, Week, after_move }
+
+// The stranger is trying on this part, or could be given it.
+fn is_open(cast: Cast, part: Part, stranger: Person) -> Bool {
+  cast.holder(part) == stranger or cast.obstacle(part, stranger) is none
+}
+
+fn has_room(cast: Cast, anecdote: Anecdote, stranger: Person) -> Bool {
+  claim result == any part: Part { part.anecdote == anecdote and is_open(cast, part, stranger) }
+
+  Part.all.any(part => part.anecdote == anecdote and is_open(cast, part, stranger))
+}
+
+fn room_for(cast: Cast, stranger: Person) -> Int {
+  Anecdote.all.count(anecdote => has_room(cast, anecdote, stranger))
+}
+
+// How many stories have room for the morning's stranger, if that's too few to welcome them.
+pub fn scant_room(week: Week) -> Int? {
+  day = try week.asking()
+  room = room_for(week.cast, day.stranger)
+  if room < day.asks { room } else { none }
+}
+
+// If the room is too little, no choice of parts is enough, and no move that morning changes that.
+pub proof fn scant_room_is_final(week: Week, day: Day, move: Move) {
+  spec next = after_move(week, move)
+
+  require week.hour == :morning(day)
+
+  claim if scant_room(week) is some(room) {
+    week.cast.share(day.stranger) <= room and not week.can_welcome()
+  }
+
+  claim if next.hour == week.hour { scant_room(next) == scant_room(week) }
+
+  share_fits_room(week.cast, day.stranger)
+  if next.hour == week.hour { room_stays(week.cast, next.cast, day.stranger) }
+}
+
+// And otherwise some choice is enough: offering every part fills each story that has room.
+pub proof fn room_can_be_filled(week: Week, day: Day) {
+  spec filled = after_offering_all(week, day)
+
+  require week.hour == :morning(day)
+
+  claim filled.can_welcome() == (scant_room(week) is none)
+  claim if scant_room(week) is some(room) { filled.cast.share(day.stranger) == room }
+
+  share_fits_room(filled.cast, day.stranger)
+  room_stays(week.cast, filled.cast, day.stranger)
+}
+
+// This is only for claims, which can't call a method that edits.
+fn after_offering_all(week: Week, day: Day) -> Week {
+  proved require week.hour == :morning(day)
+  claim result.hour == week.hour and changes_only(week.cast, result.cast, day.stranger)
+  claim every part: Part { result.cast.obstacle(part, day.stranger) is not none }
+
+  var filled = copy week
+  for at, part in Part.all {
+    invariant filled.hour == week.hour and changes_only(week.cast, filled.cast, day.stranger)
+    invariant every other: Part {
+      if Int(other) < at { filled.cast.obstacle(other, day.stranger) is not none }
+    }
+
+    filled.give(part)
+  }
+
+  filled
+}
+
+// A story's room doesn't depend on what the stranger is trying on.
+proof fn room_stays(before: Cast, after: Cast, stranger: Person) {
+  require stranger.is_stranger and changes_only(before, after, stranger)
+  claim room_for(before, stranger) == room_for(after, stranger)
+
+  prove every part: Part {
+    (if is_open(before, part, stranger) { has_room(after, part.anecdote, stranger) })
+      and if is_open(after, part, stranger) { has_room(before, part.anecdote, stranger) }
+  } by {
+    open_part_keeps_room(before, after, part, stranger)
+    open_part_keeps_room(after, before, part, stranger)
+  }
+
+  count_same(
+    Anecdote.all,
+    anecdote => has_room(before, anecdote, stranger),
+    anecdote => has_room(after, anecdote, stranger),
+  )
+}
+
+// The part is still open, unless the stranger now has another in its story.
+proof fn open_part_keeps_room(before: Cast, after: Cast, part: Part, stranger: Person) {
+  require stranger.is_stranger and changes_only(before, after, stranger)
+  claim if is_open(before, part, stranger) { has_room(after, part.anecdote, stranger) }
+
+  if is_open(before, part, stranger) {
+    prove suits(stranger, part)
+    if after.obstacle(part, stranger) is some(:already_in(other)) {
+      prove is_open(after, other, stranger)
+    } else {
+      prove is_open(after, part, stranger)
+    }
+  }
+}
+
+// The stranger has one of the album's first `parts` parts in this story.
+spec fn is_in(cast: Cast, anecdote: Anecdote, stranger: Person, parts: Int) -> Bool {
+  any part: Part {
+    Int(part) < parts and part.anecdote == anecdote and cast.holder(part) == stranger
+  }
+}
+
+proof fn share_fits_room(cast: Cast, stranger: Person) {
+  claim cast.share(stranger) <= room_for(cast, stranger)
+  claim if every part: Part { cast.obstacle(part, stranger) is not none } {
+    cast.share(stranger) == room_for(cast, stranger)
+  }
+
+  one_part_a_story(cast, stranger, Part.all.size)
+  prove Part.all[..Part.all.size] == Part.all
+  count_at_most(
+    Anecdote.all,
+    anecdote => is_in(cast, anecdote, stranger, Part.all.size),
+    anecdote => has_room(cast, anecdote, stranger),
+  )
+
+  if every part: Part { cast.obstacle(part, stranger) is not none } {
+    count_same(
+      Anecdote.all,
+      anecdote => is_in(cast, anecdote, stranger, Part.all.size),
+      anecdote => has_room(cast, anecdote, stranger),
+    )
+  }
+}
+
+proof fn count_at_most(
+  anecdotes: [Anecdote],
+  fewer: fn(Anecdote) -> Bool,
+  more: fn(Anecdote) -> Bool,
+) {
+  require every anecdote in anecdotes {
+    if fewer(anecdote) { more(anecdote) }
+  }
+
+  claim anecdotes.count(fewer) <= anecdotes.count(more)
+
+  if anecdotes.size > 0 { count_at_most(anecdotes[1..], fewer, more) }
+}
+
+proof fn one_part_a_story(cast: Cast, stranger: Person, parts: Int) {
+  require 0 <= parts <= Part.all.size
+  claim Part.all[..parts].count(part => cast.holder(part) == stranger)
+    == Anecdote.all.count(anecdote => is_in(cast, anecdote, stranger, parts))
+
+  if parts == 0 {
+    count_range(Anecdote.all, anecdote => is_in(cast, anecdote, stranger, parts))
+  } else {
+    last = Part.all[parts - 1]
+    one_part_a_story(cast, stranger, parts - 1)
+    prove Part.all[..parts] == Part.all[..parts - 1] + [last]
+    count_join(Part.all[..parts - 1], [last], part => cast.holder(part) == stranger)
+    prove Int(is_in(cast, last.anecdote, stranger, parts))
+      == Int(is_in(cast, last.anecdote, stranger, parts - 1)) + Int(cast.holder(last) == stranger)
+    count_differs_at(
+      Anecdote.all,
+      Int(last.anecdote),
+      anecdote => is_in(cast, anecdote, stranger, parts),
+      anecdote => is_in(cast, anecdote, stranger, parts - 1),
+    )
+  }
+}
