@@ -108,7 +108,6 @@ fn replay_gifts(gifts: [Gift], edit week: Week, day: Day) {
   }
 
   for at, gift in gifts {
-    invariant changes_only(old week.cast, week.cast, day.stranger)
     invariant every saved: Cast {
       if lists_parts(gifts, saved, day.stranger) and has_caught_up(old week.cast, saved, Int(day)) {
         every part: Part {
@@ -177,7 +176,6 @@ fn Record.replay_answer(self, edit week: Week, day: Day) {
           and if saved.hour == :evening(day) { saved.refused == some(week.cast) }
       }
     } by {
-      prove saved.cast.share(day.stranger) == 0
       if saved.hour == :evening(day) and saved.refused is some(offered) {
         is_whole_offer(old week.cast, week.cast, saved, offered, day)
       }
@@ -213,7 +211,6 @@ proof fn is_whole_offer(before: Cast, after: Cast, saved: Week, offered: Cast, d
   claim after == offered
 
   prove changes_only(saved.cast, offered, day.stranger)
-  prove has_caught_up(before, offered, Int(day))
 
   same_holders(after, offered)
 }

@@ -83,6 +83,7 @@ proof fn room_stays(before: Cast, after: Cast, stranger: Person) {
     (if is_open(before, part, stranger) { has_room(after, part.anecdote, stranger) })
       and if is_open(after, part, stranger) { has_room(before, part.anecdote, stranger) }
   } by {
+    // The argument is the same in both directions.
     open_part_keeps_room(before, after, part, stranger)
     open_part_keeps_room(after, before, part, stranger)
   }
@@ -100,11 +101,8 @@ proof fn open_part_keeps_room(before: Cast, after: Cast, part: Part, stranger: P
   claim if is_open(before, part, stranger) { has_room(after, part.anecdote, stranger) }
 
   if is_open(before, part, stranger) {
-    prove suits(stranger, part)
     if after.obstacle(part, stranger) is some(:already_in(other)) {
       prove is_open(after, other, stranger)
-    } else {
-      prove is_open(after, part, stranger)
     }
   }
 }
@@ -116,6 +114,7 @@ spec fn is_in(cast: Cast, anecdote: Anecdote, stranger: Person, parts: Int) -> B
   }
 }
 
+// A stranger has no more parts than stories with room, and just as many once nothing can be given.
 proof fn share_fits_room(cast: Cast, stranger: Person) {
   claim cast.share(stranger) <= room_for(cast, stranger)
   claim if every part: Part { cast.obstacle(part, stranger) is not none } {
@@ -123,7 +122,6 @@ proof fn share_fits_room(cast: Cast, stranger: Person) {
   }
 
   one_part_a_story(cast, stranger, Part.all.size)
-  prove Part.all[..Part.all.size] == Part.all
   count_at_most(
     Anecdote.all,
     anecdote => is_in(cast, anecdote, stranger, Part.all.size),
@@ -153,14 +151,13 @@ proof fn count_at_most(
   if anecdotes.size > 0 { count_at_most(anecdotes[1..], fewer, more) }
 }
 
+// Nobody has two parts in a story, so counting their parts is counting their stories.
 proof fn one_part_a_story(cast: Cast, stranger: Person, parts: Int) {
   require 0 <= parts <= Part.all.size
   claim Part.all[..parts].count(part => cast.holder(part) == stranger)
     == Anecdote.all.count(anecdote => is_in(cast, anecdote, stranger, parts))
 
-  if parts == 0 {
-    count_range(Anecdote.all, anecdote => is_in(cast, anecdote, stranger, parts))
-  } else {
+  if parts > 0 {
     last = Part.all[parts - 1]
     one_part_a_story(cast, stranger, parts - 1)
     prove Part.all[..parts] == Part.all[..parts - 1] + [last]
