@@ -75,8 +75,9 @@ These things are only tested:
 - That each button makes the move that it names, on the week that's showing. So a press in an
   out-of-date tab only brings it up to date, and the second half of a double click does nothing.
 - That you're told of a save that can't be read, and that the browser keeps a copy of its text.
-- That the bar tells of too little room just when it's found, in the right words, and that a phone
-  shows all of that sentence and both answers.
+- That the bar tells of too little room just when it's found, in the right words, and that four
+  sizes of phone show all of that sentence and both answers. In a very short window, the bar is at
+  the foot of the page instead.
 - That a save from before offers were kept still opens, with its endings.
 - That the bars never cover the album's focused button, in seven shapes of window.
 - That choosing a year puts the focus on its story, so that Tab goes on from there, and that the

@@ -43,4 +43,7 @@
 @media (max-width: 600px) {
   .gift, .excuse { width: auto; }
   .excuse { text-align: left; }
+
+  /* The long sentence needs their line, or the bar would cover the foot of the page. */
+  .crowded .slots { display: none; }
 }

@@ -298,3 +298,10 @@ test "a phone shows all of the sentence about room, and both answers" {
     expect boxes.count(other => other.overlaps(box)) == 1
   }
 }
+
+test "on a small phone, the foot of the album can be scrolled clear of a crowded bar" {
+  tab = open_with_crowded_bar(320, 568)
+  tab.scroll_by(css("html"), 0.0, 100000.0)
+  story = tab.bounding_box(css("#story-ashes"))
+  expect story.y + story.height < tab.bounding_box(css(".answer")).y + 1.0
+}
