@@ -13,6 +13,11 @@ Press **Give to…** beside a part, in the album or on a character's card. Then 
 or turn them away. You can think again until you go to bed, so you can read both nights before you
 choose. The browser keeps your place, and the page tells you if that can't be saved or read.
 
+Each night you may make one call, to a stranger whom you welcomed on an earlier day. Press **Ask for
+it back** beside one of their parts, and choose what they get in exchange. The part returns to its
+real sibling, even one who had vanished. You can take the call back until you go to bed. From Monday
+to Friday, the diary also says who is coming tomorrow, and how many stories have room for them.
+
     stet run --watch    # serves it at http://127.0.0.1:8080
     stet test           # needs Node 22.15 or later, and Chromium for a few tests
     stet prove
@@ -31,16 +36,25 @@ These are proved for every sequence of moves, including while a stranger is tryi
   they aren't in that anecdote already. Otherwise the reason that's found is true. They can give it
   back that morning. Parts never pass between real siblings.
 - A stranger has no parts before their day. Once answered, they have none, or at least as many as
-  they asked for, and those don't change while the answer stands. Turning one away returns just
-  their parts.
+  they asked for. Turning one away returns just their parts.
+- **Someone you've welcomed never has fewer parts than they asked for,** for as long as that answer
+  stands, whatever calls you make.
+- A call is made exactly when it's night, there's been no call yet, the part is held by a stranger
+  from an earlier day, and the exchange is allowed. That's a part which a sibling holds, which suits
+  the stranger, and which is in no story where they'd still have a part. It can be nothing only if
+  they have more parts than they asked for. The choices that are found are just those, with nothing
+  first and then the album's order.
 - **A stranger is found to have too little room exactly when no choice of parts that morning could
   welcome them.** The number of stories that's found is then the most parts that they could have,
   and it stays the same all morning.
-- **Answering and then thinking again leaves the morning just as it was,** whichever the answer. A
-  stranger who has been turned away holds no part, and their offer is kept only for that night.
+- **The room that's foretold at bedtime is the room that the morning finds.**
+- **Taking back a call leaves the night just as it was. Thinking again leaves the morning just as it
+  was,** whichever the answer, and whether or not you've made a call. A stranger who has been turned
+  away holds no part, and their offer is kept only for that night.
 - **Once you sleep on it, it's for good.** Short of starting over, that day never comes round again,
-  and its stranger neither gains a part nor loses one. Thinking again only leads from an evening to
-  its own morning. Sleep skips no day, and does nothing until you've answered.
+  and its answer stands. **Its stranger's parts change only by a call to them, which moves just the
+  parts that you chose, once a night at most.** Thinking again only leads from an evening to its own
+  morning. Sleep skips no day, and does nothing until you've answered.
 - **A person's manner follows from the parts they now hold.** It's the kind of part that they have
   most of, and a burden wins a tie. Their undertone is the next strongest kind. The parts that
   they're described by are their own.
@@ -104,6 +118,11 @@ How the pictures look, and whether the writing suits each ending, have only been
   if you turned them away with too few. While a refusal stands they hold nothing, and going to bed
   or starting over forgets the offer. A refusal that was saved without its offer reopens with no
   parts, and an offer that's edited by hand keeps the same rules as any gift.
+- Only tonight's call is saved as a call, and if it's edited to break a rule, it's dropped whole.
+  Going to bed folds it into the list of who holds what, where an edit is treated as any gift's is.
+- The diary says that a call is possible only if some part can be asked for. Once the call is made,
+  no part has a button or says that it can't be spared.
+- Vera has her two answers like the others, but can never be rung, since hers is the last night.
 - A save with any value that can't be read is set aside whole, endings and all. A field whose name
   the page doesn't know is skipped without a word, since a later version may have added it.
 
