@@ -1,4 +1,4 @@
-// Whether the album still has room for the morning's stranger, who can have one part in each story.
+// Whether the album still has room for a stranger, who can have one part in each story.
 import ./cast { Cast, changes_only }
 import ./parts { Anecdote, Part, suits }
 import ./people { Person }
@@ -24,6 +24,33 @@ pub fn scant_room(week: Week) -> Int? {
   day = try week.asking()
   room = room_for(week.cast, day.stranger)
   if room < day.asks { room } else { none }
+}
+
+// Tomorrow, and how many stories have room for its stranger.
+pub data Forecast { day: Day, room: Int }
+
+pub fn forecast(week: Week) -> Forecast? {
+  claim (result is not none) == (week.hour is :evening(today) and today != :saturday)
+
+  :evening(today) = week.hour else return none
+  day = try Day.all.get(Int(today) + 1)
+  Forecast { day, room: room_for(week.cast, day.stranger) }
+}
+
+// The room that's foretold at bedtime is the most parts that the morning's stranger can be given.
+pub proof fn forecast_comes_true(night: Week, foretold: Forecast) {
+  spec morning = after_move(night, :sleep)
+
+  require forecast(night) == some(foretold)
+
+  claim morning.hour == :morning(foretold.day)
+  claim after_offering_all(morning, foretold.day).cast.share(foretold.day.stranger) == foretold.room
+  claim scant_room(morning)
+    == if foretold.room < foretold.day.asks { some(foretold.room) } else { none }
+
+  filled = after_offering_all(morning, foretold.day)
+  share_fits_room(filled.cast, foretold.day.stranger)
+  room_stays(morning.cast, filled.cast, foretold.day.stranger)
 }
 
 // If the room is too little, no choice of parts is enough, and no move that morning changes that.

@@ -1,8 +1,9 @@
 // Your diary, which says where the week has got to.
 import ../game
 import ../rules/people { Person }
+import ../rules/room { forecast }
 import ../rules/week { Day }
-import ../words/news { news }
+import ../words/news { foretelling, news }
 import ../words/strangers { after_refusal, after_welcome, arrival, headline, plea }
 import ./labels { Name }
 
@@ -58,6 +59,7 @@ view Evening(day: Day) {
     <h2>"There never was any {day.stranger.called}"</h2>
     <p>{after_refusal(day)}</p>
   }
+  if forecast(game.week) is some(tomorrow) { <p class="forecast">{foretelling(tomorrow)}</p> }
   <footer>
     <BedButton/>
     <button on.click={game.play(:reconsider, event)}>"Think again"</button>

@@ -1,5 +1,7 @@
 import test_tabs { BrowserTab, css, open_tab }
-import ../steps { open_monday, press_parts, turn_away }
+import ../model { held_by, with_all_offered }
+import ../rules/plays { play_at_random }
+import ../steps { open_monday, open_week, press_parts, turn_away }
 
 with test_tabs
 
@@ -25,6 +27,39 @@ test "the evening's entry follows your answer" {
   tab.click("Think again")
   tab.click("Turn him away")
   expect tab.has_text(css("#diary"), "only wall again") and tab.count(css("#diary li")) == 0
+}
+
+test "the diary says who is coming, from Monday night to Friday night" {
+  tab = open_tab("/")
+  var foretold = tab.texts(css(".forecast"))
+  for _ in Day.all {
+    tab.click("Go to bed")
+    expect tab.count(css(".forecast")) == 0
+    tab.click(css(".choices button:first-child"))
+    foretold += tab.texts(css(".forecast"))
+  }
+
+  expect foretold == [
+    "Somebody born in 1973 is coming tomorrow, and needs 4 parts. There is room in 11 stories.",
+    "Somebody born in 1957 is coming tomorrow, and needs 5 parts. There is room in 10 stories.",
+    "Somebody born in 1966 is coming tomorrow, and needs 6 parts. There is room in 9 stories.",
+    "Somebody born in 1971 is coming tomorrow, and needs 7 parts. There is room in 11 stories.",
+    "Somebody born in 1965 is coming tomorrow, and needs 8 parts. There is room in 12 stories.",
+  ]
+}
+
+test "the forecast words one story and no story" {
+  (seed, stories) = each((3, "1 story"), (38, "no story"))
+  expect open_week(play_at_random(u32(seed), :evening(:friday))).texts(css(".forecast"))
+    == ["Somebody born in 1965 is coming tomorrow, and needs 8 parts. There is room in {stories}."]
+}
+
+test "the room that's foretold is the most parts that can be given" (seed: u32, today: Day) {
+  var week = play_at_random(seed, :evening(today))
+  foretold = forecast(week).map(it => (it.day, it.room))
+  week.sleep()
+  expect foretold
+    == week.asking().map(day => (day, held_by(with_all_offered(week), day.stranger).size))
 }
 
 test "a double click on Go to bed doesn't answer the next stranger" {

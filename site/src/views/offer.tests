@@ -224,7 +224,7 @@ test "a double click gives a part once" {
 // On a short phone, Turn away comes up under Think again. A click's `detail` is its count.
 test "a slow double click on Think again doesn't throw away the offer" {
   tab = open_monday()
-  tab.resize(360, 605)
+  tab.resize(360, 665)
   press_parts(tab, [:drove, :cooked, :bowled])
   tab.click("Welcome Felix")
   first = tab.bounding_box("Think again")

@@ -1,7 +1,8 @@
-// Sentences about what a gift has done, or why it can't be made.
+// Sentences about what a gift has done, why it can't be made, and who is coming.
 import ../rules/cast { Cast, Obstacle }
 import ../rules/character { character_of }
 import ../rules/people { Person, siblings }
+import ../rules/room { Forecast }
 import ./manners { epithet }
 
 pub fn excuse(obstacle: Obstacle, person: Person) -> Text {
@@ -38,4 +39,11 @@ fn sibling_news(before: Cast, after: Cast, person: Person) -> News {
   verb = if was == some(now.manner()) { "is still" } else { "becomes" }
   left = now.parts.size.with_noun("part", "parts")
   News { person, text: "{verb} {epithet(now.manner())}, with {left} left" }
+}
+
+pub fn foretelling(forecast: Forecast) -> Text {
+  day = forecast.day
+  stories = if forecast.room == 0 { "no story" } else { forecast.room.with_noun("story", "stories") }
+  "Somebody born in {day.stranger.born} is coming tomorrow, and needs {day.asks} parts. "
+    + "There is room in {stories}."
 }
