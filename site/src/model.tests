@@ -1,10 +1,11 @@
-// What the page should show of a person, worked out the slow way from who holds each part.
+// What the page should show of a person or a call, worked out the slow way from who holds each part.
 import test_tabs { BrowserTab, css }
 import ./art/looks { look_of }
 import ./art/poses { mouth }
+import ./rules/call { Call }
 import ./rules/parts { Part, Streak }
 import ./rules/people { Person }
-import ./rules/week { Week }
+import ./rules/week { Day, Week }
 
 pub fn held_by(week: Week, person: Person) -> List<Part> {
   Part.all.filter(part => week.cast.holder(part) == person)
@@ -40,4 +41,26 @@ pub fn expect_drawn(tab: BrowserTab, selector: Str, person: Person, streak: Stre
   expect tab.attribute(css(selector), "opacity") == "{percent}%"
   expect tab.count(css("{selector} path[d='{look.hairstyle.in_front}']")) == 1
   expect tab.count(css("{selector} path[d='{mouth(streak)}']")) == 1
+}
+
+// The calls that could be made about a part, from the rules as a player is told them.
+pub fn possible_calls(week: Week, part: Part) -> List<Call> {
+  :evening(today) = week.hour else return []
+  day = Day.all[..Int(today)].first_where(it => it.stranger == week.cast.holder(part)) else return []
+  if week.made is not none { return [] }
+
+  kept = held_by(week, day.stranger).filter(other => other != part)
+  var calls = List<Call>()
+  if kept.size >= day.asks { calls.push(Call { part }) }
+  for taken in Part.all {
+    year = taken.anecdote.year
+    is_suited = taken.youngest <= year - day.stranger.born <= taken.oldest
+      and year <= (day.stranger.died else year)
+    is_in_story = kept.any(other => other.anecdote == taken.anecdote)
+    if week.cast.holder(taken) == taken.sibling and is_suited and not is_in_story {
+      calls.push(Call { part, exchange: taken })
+    }
+  }
+
+  calls
 }

@@ -119,6 +119,22 @@ pub fn play_welcoming(chosen: Day) -> Week {
   week
 }
 
+// Plays to a day's night. Each morning's stranger gets the next list of parts, and is turned away
+// if it's empty or there isn't one.
+pub fn play_night(night: Day, given: [List<Part>]) -> Week {
+  var week = Week()
+  for at in 0..=Int(night) {
+    week.sleep()
+    parts = given.get(at) else []
+    for part in parts { week.give(part) }
+    expect week.cast.share(Day.all[at].stranger) == parts.size
+    expect week.can_welcome() or parts.is_empty()
+    answer(edit week)
+  }
+
+  week
+}
+
 // Plays until an hour, giving each stranger up to a dozen parts at random.
 pub fn play_at_random(seed: u32, until: Hour) -> Week {
   var week = Week(), dice = random.new(seed), parts: List<Part> = Part.all

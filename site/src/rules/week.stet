@@ -1,5 +1,7 @@
-// The week: a stranger each morning, your answer by evening, and the reunion on Sunday.
+// The week: a stranger each morning, your answer by evening, perhaps a telephone call at night, and
+// the reunion on Sunday.
 import json { Json }
+import ./call { Call, after_call, is_fair, moves_just }
 import ./cast { Cast, changes_only, other_shares_stay }
 import ./parts { Part }
 import ./people { Person }
@@ -45,6 +47,26 @@ spec fn is_slept_on(hour: Hour, day: Day) -> Bool {
   }
 }
 
+// A stranger has nothing before their day, and once answered, nothing or all that they asked for.
+spec fn fits_hour(cast: Cast, hour: Hour) -> Bool {
+  every day: Day {
+    share = cast.share(day.stranger)
+    (hour.has_met(day) or share == 0)
+      and if hour.has_answered(day) { share == 0 or share >= day.asks }
+  }
+}
+
+// It's night, the part is held by a stranger from an earlier day, and they agree to the exchange.
+pub spec fn may_call(cast: Cast, hour: Hour, call: Call) -> Bool {
+  hour is :evening(today) and any day: Day {
+    Int(day) < Int(today)
+      and cast.holder(call.part) == day.stranger
+      and is_fair(cast, call, day.asks)
+  }
+}
+
+pub data MadeCall { call: Call, before: Cast }
+
 // The parts that today's stranger is trying on are in the cast already, so a morning's
 // experiments keep the same rules as everything else.
 pub type Week {
@@ -53,13 +75,17 @@ pub type Week {
 
   // The cast as it was when tonight's stranger was turned away, in case you think again.
   pub readonly refused: Cast? = none,
-}
-  claim every day: Day { @hour.has_met(day) or @cast.share(day.stranger) == 0 }
 
-  // A stranger who has been answered has either nothing, or all that they asked for.
-  claim every day: Day {
-    share = @cast.share(day.stranger)
-    if @hour.has_answered(day) { share == 0 or share >= day.asks }
+  // Tonight's call and the cast just before it, in case you take it back.
+  pub readonly made: MadeCall? = none,
+}
+  claim fits_hour(@cast, @hour)
+
+  // The night has had just the one call, which keeps the rules and moved just what was chosen.
+  claim if @made is some(made) {
+    fits_hour(made.before, @hour)
+      and may_call(made.before, @hour, made.call)
+      and moves_just(made.before, @cast, made.call)
   }
 
   // An offer is kept just for the night of its refusal, and differs only by that stranger's parts.
@@ -67,22 +93,31 @@ pub type Week {
   claim if @refused is some(offered) and @hour is :evening(day) {
     every part: Part {
       holder = offered.holder(part)
-      @cast.holder(part) == if holder == day.stranger { part.sibling } else { holder }
+      answered = if @made is some(made) { made.before.holder(part) } else { @cast.holder(part) }
+      answered == if holder == day.stranger { part.sibling } else { holder }
     }
   }
 
   // Once you sleep on it, it's for good, whatever moves are added later.
   claim every method { keeps_what_is_slept_on(old self, self) }
 
-// No day that's been slept on comes round again, and its stranger neither loses a part nor gains
-// one.
+// No day that's been slept on comes round again, and its answer stands. Apart from tonight's call,
+// which going to bed makes final, its stranger neither loses a part nor gains one.
 spec fn keeps_what_is_slept_on(before: Week, after: Week) -> Bool {
+  has_slept = before.hour is :evening(today) and is_slept_on(after.hour, today)
+  settled = if has_slept { before.cast } else { before.before_call() }
   every day: Day {
     if is_slept_on(before.hour, day) {
-      is_slept_on(after.hour, day) and every part: Part {
-        (after.cast.holder(part) == day.stranger) == (before.cast.holder(part) == day.stranger)
-      }
+      is_slept_on(after.hour, day)
+        and (after.cast.share(day.stranger) == 0) == (before.cast.share(day.stranger) == 0)
+        and has_same_parts(settled, after.before_call(), day.stranger)
     }
+  }
+}
+
+spec fn has_same_parts(before: Cast, after: Cast, person: Person) -> Bool {
+  every part: Part {
+    (after.holder(part) == person) == (before.holder(part) == person)
   }
 }
 
@@ -172,14 +207,79 @@ pub fn Week.turn_away(edit self) {
   @hour = :evening(day)
 }
 
-// An answer can be changed until you've slept on it. A refused offer comes back.
+// The cast without tonight's call, if there's been one.
+pub fn Week.before_call(self) -> Cast {
+  if @made is some(made) { made.before } else { @cast }
+}
+
+// The day of the stranger who holds this part, if you can ring them now.
+pub fn Week.day_to_ring(self, part: Part) -> Day? {
+  claim every day: Day {
+    is_earlier = @hour is :evening(today) and Int(day) < Int(today)
+    (result == some(day)) == (is_earlier and @made is none and @cast.holder(part) == day.stranger)
+  }
+
+  :evening(today) = @hour else return none
+  if @made is not none { return none }
+  Day.all.first_where(day => Int(day) < Int(today) and @cast.holder(part) == day.stranger)
+}
+
+fn Week.allows(self, call: Call) -> Bool {
+  claim result == (@made is none and may_call(@cast, @hour, call))
+
+  day = @day_to_ring(call.part) else return false
+  after_call(@cast, call, day.asks) is not none
+}
+
+// The ways to ask for a part back: for nothing, and then for each exchange in the album's order.
+pub fn Week.calls_for(self, part: Part) -> List<Call> {
+  claim every call: Call {
+    result.has(call) == (call.part == part and @made is none and may_call(@cast, @hour, call))
+  }
+
+  var calls: List<Call> = [Call { part }]
+  for taken in Part.all { calls.push(Call { part, exchange: taken }) }
+  calls.filter(call => @allows(call))
+}
+
+pub fn Week.can_call(self) -> Bool {
+  claim result == (@made is none and any call: Call { may_call(@cast, @hour, call) })
+
+  Part.all.any(part => not @calls_for(part).is_empty())
+}
+
+// A call that breaks any rule does nothing at all.
+pub fn Week.ring(edit self, call: Call) {
+  claim @hour == old @hour and @refused == old @refused
+  claim if old @made is none and may_call(old @cast, @hour, call) {
+    @made == some(MadeCall { call, before: old @cast }) and moves_just(old @cast, @cast, call)
+  } else {
+    identical(self, old self)
+  }
+
+  day = @day_to_ring(call.part) else return
+  after = after_call(@cast, call, day.asks) else return
+  @made = MadeCall { call, before: @cast }
+  @cast = after
+}
+
+pub fn Week.take_back_call(edit self) {
+  claim @hour == old @hour and @refused == old @refused
+  claim @made is none and identical(@cast, (old self).before_call())
+
+  if @made.take() is some(made) { @cast = made.before }
+}
+
+// An answer can be changed until you've slept on it. The call is undone, and a refused offer comes
+// back.
 pub fn Week.reconsider(edit self) {
-  claim identical(@cast, (old @refused) else (old @cast))
+  claim identical(@cast, (old @refused) else (old self).before_call())
   claim @hour == if old @hour is :evening(day) { Hour.morning(day) } else { old @hour }
 
   :evening(day) = @hour else return
+  @take_back_call()
   if @refused.take() is some(offered) { @cast = offered }
-  proof other_shares_stay(old @cast, @cast, day.stranger)
+  proof other_shares_stay((old self).before_call(), @cast, day.stranger)
   @hour = :morning(day)
 }
 
@@ -195,6 +295,7 @@ pub fn Week.sleep(edit self) {
   }
 
   @refused = none
+  @made = none
   @hour = match @hour {
     :prologue => :morning(:monday)
     :evening(day) => if Day.all.get(Int(day) + 1) is some(next) { :morning(next) } else { :reunion }
