@@ -1,9 +1,11 @@
 // A telephone call, which asks a stranger for a part back, and what it does to the cast.
+import json { Json }
 import ./cast { Cast }
 import ./parts { Part, suits }
 
 // The stranger who holds `part` gives it up, and takes `exchange` instead, if there is one.
 pub data Call { part: Part, exchange: Part? = none }
+pub Call is Json
 
 // What a stranger who asked for `asks` parts will agree to.
 pub spec fn is_fair(cast: Cast, call: Call, asks: Int) -> Bool {

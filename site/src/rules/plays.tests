@@ -135,8 +135,9 @@ pub fn play_night(night: Day, given: [List<Part>]) -> Week {
   week
 }
 
-// Plays until an hour, giving each stranger up to a dozen parts at random.
-pub fn play_at_random(seed: u32, until: Hour) -> Week {
+// Plays until an hour, giving each stranger up to a dozen parts at random. If `calls` is true, each
+// night also has a random call, where one can be made.
+pub fn play_at_random(seed: u32, until: Hour, calls: Bool = false) -> Week {
   var week = Week(), dice = random.new(seed), parts: List<Part> = Part.all
   for day in Day.all {
     if week.hour == until { return week }
@@ -145,6 +146,10 @@ pub fn play_at_random(seed: u32, until: Hour) -> Week {
     give_up_to(edit week, day, parts, dice.below(13))
     if week.hour == until { return week }
     answer(edit week)
+    if calls {
+      possible = Part.all.flat_map(part => week.calls_for(part))
+      if not possible.is_empty() { week.ring(possible[dice.below(possible.size)]) }
+    }
   }
 
   if week.hour != until { week.sleep() }

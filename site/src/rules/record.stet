@@ -1,16 +1,27 @@
 // What's saved of a week. A saved Cast or Week that broke one claim couldn't be read at all, so
 // neither is saved. This plain record is played back through their rules instead.
 import json { Json }
+import ./call { Call }
 import ./cast { Cast, can_give_again, changes_only, same_holders, same_share }
 import ./parts { Part }
 import ./people { Person }
-import ./week { Day, Hour, Week }
+import ./week { Day, Hour, Week, after_move }
 
 data Gift { part: Part, to: Person }
 Gift is Json
 
-// `offer` is what tonight's stranger was trying on, if they've been turned away.
-pub type Record { hour: Hour = :prologue, gifts: List<Gift> = [], offer: List<Gift> = [] }
+pub type Record {
+  hour: Hour = :prologue,
+
+  // What the strangers hold before tonight's call. Earlier calls are final, so they're part of
+  // this.
+  gifts: List<Gift> = [],
+
+  // What tonight's stranger was trying on, if they've been turned away.
+  offer: List<Gift> = [],
+  call: Call? = none,
+}
+
 pub Record is Json
 
 // Of all the gifts, those to this stranger are just the parts that they hold.
@@ -20,9 +31,10 @@ spec fn lists_parts(gifts: [Gift], cast: Cast, stranger: Person) -> Bool {
   }
 }
 
-// The record has this week's hour, the parts that its strangers hold, and tonight's refused offer.
+// This week has had no call tonight, and the record has its hour, the parts that its strangers
+// hold, and tonight's refused offer.
 spec fn is_record_of(record: Record, week: Week) -> Bool {
-  record.hour == week.hour and every day: Day {
+  week.made is none and record.hour == week.hour and every day: Day {
     lists_parts(record.gifts, week.cast, day.stranger)
       and if week.hour == :evening(day) and week.refused is some(offered) {
         lists_parts(record.offer, offered, day.stranger)
@@ -31,9 +43,15 @@ spec fn is_record_of(record: Record, week: Week) -> Bool {
 }
 
 pub fn record_of(week: Week) -> Record {
-  claim is_record_of(result, week)
+  claim is_record_of(result, after_move(week, :take_back_call))
+  claim result.call == week.made?.call
 
-  var record = Record { hour: week.hour, gifts: gifts_in(week.cast) }
+  var record = Record {
+    hour: week.hour,
+    gifts: gifts_in(week.before_call()),
+    call: week.made?.call,
+  }
+
   if week.hour is :evening(day) and week.refused is some(offered) {
     record.offer = gifts_in(offered).filter(gift => gift.to == day.stranger)
   }
@@ -63,9 +81,23 @@ spec fn has_same_night(week: Week, saved: Week, day: Day) -> Bool {
     and if saved.hour == :evening(day) { week.refused == saved.refused }
 }
 
-// A gift that the rules forbid is dropped, and a stranger who is left short is turned away.
+// A call that the rules forbid is dropped whole.
 pub fn Record.replay(self) -> Week {
   claim result.hour == @hour
+  claim every saved: Week {
+    if is_record_of(self, saved) {
+      result == if @call is some(call) { after_move(saved, :ring(call)) } else { saved }
+    }
+  }
+
+  var week = @replay_days()
+  if @call is some(call) { week.ring(call) }
+  week
+}
+
+// A gift that the rules forbid is dropped, and a stranger who is left short is turned away.
+fn Record.replay_days(self) -> Week {
+  claim result.hour == @hour and result.made is none
   claim every saved: Week {
     if is_record_of(self, saved) {
       has_caught_up(result.cast, saved.cast, Day.all.size) and result.refused == saved.refused
@@ -186,12 +218,7 @@ fn Record.replay_answer(self, edit week: Week, day: Day) {
 }
 
 // Saving loses nothing, so what's proved of a Week holds from one move on the page to the next.
-pub proof fn reads_back(week: Week) {
-  claim record_of(week).replay() == week
-
-  replayed = record_of(week).replay()
-  same_holders(replayed.cast, week.cast)
-}
+pub proof fn reads_back(week: Week) { claim record_of(week).replay() == week }
 
 // No earlier stranger has a part that's due to today's.
 proof fn is_unclaimed(cast: Cast, saved: Cast, part: Part, day: Day) {

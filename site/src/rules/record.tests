@@ -1,5 +1,6 @@
 import ./ending { Ending }
-import ./plays { play_at_random, play_to }
+import ../model { possible_calls }
+import ./plays { play_at_random, play_night, play_to }
 import ./week { Move }
 
 test "a week reads back as it was, after any moves" (days: List<(List<Part>, List<Move>)>) {
@@ -45,4 +46,34 @@ test "gifts that are too few for a welcome aren't taken for an offer" {
   var week = Record { hour: :evening(:monday), gifts: to(:felix, [:drove]) }.replay()
   week.reconsider()
   expect week.cast == Cast()
+}
+
+test "a week with a call each night reads back as it was" (seed: u32, hour: Hour) {
+  week = play_at_random(seed, hour, calls: true)
+  expect json.decode<Record>(json.encode(record_of(week))).replay() == week
+}
+
+test "a call may take a part from the refused offer, and both read back" {
+  var week = play_night(:monday, [[:broke_window, :drove, :cooked]])
+  week.sleep()
+  week.give(:took_boat)
+  morning = copy week
+  week.turn_away()
+  week.ring(Call { part: :drove, exchange: :took_boat })
+  var read = record_of(week).replay()
+  expect read == week and read.cast.holder(:took_boat) == :felix
+  read.reconsider()
+  expect read == morning
+}
+
+test "a call that's edited in is made whole or not at all" (seed: u32, hour: Hour, part: Part) {
+  week = play_at_random(seed, hour)
+  for call in [Call { part }] + Part.all.map(exchange => Call { part, exchange }) {
+    edited = Record { ..record_of(week), call }.replay()
+    if possible_calls(week, part).has(call) {
+      expect edited.made?.call == some(call) and edited.before_call() == week.cast
+    } else {
+      expect edited == week
+    }
+  }
 }

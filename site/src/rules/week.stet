@@ -303,16 +303,45 @@ pub fn Week.sleep(edit self) {
   }
 }
 
-pub type Move = give(Part) | take_back(Part) | welcome | turn_away | reconsider | sleep
+pub type Move =
+  | give(Part)
+  | take_back(Part)
+  | welcome
+  | turn_away
+  | reconsider
+  | sleep
+  | ring(Call)
+  | take_back_call
 
 // A move that doesn't belong to the hour does nothing.
 pub fn Week.play(edit self, move: Move) {
-  // While a stranger's answer stands, they neither lose a part nor gain one.
+  // While a stranger's answer stands, they neither lose a part nor gain one, unless this move makes
+  // or undoes a call to them.
   claim every day: Day {
-    if (old @hour).has_answered(day) and @hour.has_answered(day) {
-      every part: Part {
-        (@cast.holder(part) == day.stranger) == ((old @cast).holder(part) == day.stranger)
-      }
+    is_rung = match move {
+      :ring(call) => (old @cast).holder(call.part) == day.stranger
+      :take_back_call | :reconsider =>
+        old @made is some(made) and made.before.holder(made.call.part) == day.stranger
+      else => false
+    }
+
+    if (old @hour).has_answered(day) and @hour.has_answered(day) and not is_rung {
+      has_same_parts(old @cast, @cast, day.stranger)
+    }
+  }
+
+  // Someone who has been welcomed keeps all the parts that they asked for, or as many others.
+  claim every day: Day {
+    was_welcomed = (old @hour).has_answered(day) and (old @cast).share(day.stranger) > 0
+    if was_welcomed { @cast.share(day.stranger) >= day.asks }
+  }
+
+  // A call is made just when the rules allow it, and then moves just what was chosen.
+  claim if move is :ring(call) {
+    if old @made is none and may_call(old @cast, old @hour, call) {
+      @made is not none and moves_just(old @cast, @cast, call)
+    } else {
+      self == old self
     }
   }
 
@@ -336,7 +365,7 @@ pub fn Week.play(edit self, move: Move) {
       :welcome =>
         identical(@cast, old @cast) and (@hour == :evening(day)) == (old self).can_welcome()
       :turn_away => @hour == :evening(day) and @cast.share(stranger) == 0
-      :reconsider | :sleep => self == old self
+      :reconsider | :sleep | :ring(_) | :take_back_call => self == old self
     }
   }
 
@@ -357,6 +386,8 @@ pub fn Week.play(edit self, move: Move) {
     :turn_away => @turn_away()
     :reconsider => @reconsider()
     :sleep => @sleep()
+    :ring(call) => @ring(call)
+    :take_back_call => @take_back_call()
   }
 }
 
@@ -364,6 +395,17 @@ pub fn Week.play(edit self, move: Move) {
 pub proof fn answers_can_be_undone(morning: Week, answer: Move) {
   require morning.hour is :morning(_) and (answer == :welcome or answer == :turn_away)
   claim after_move(after_move(morning, answer), :reconsider) == morning
+}
+
+// Taking back a call leaves the night just as it was, so you may make another. And thinking again
+// leads to the same morning as it would have without the call.
+pub proof fn calls_can_be_undone(night: Week, call: Call) {
+  spec called = after_move(night, :ring(call))
+
+  require night.made is none
+
+  claim after_move(called, :take_back_call) == night
+  claim after_move(called, :reconsider) == after_move(night, :reconsider)
 }
 
 // This is only for claims, which can't call a method that edits.
