@@ -14,7 +14,10 @@ footer { display: flex; flex-wrap: wrap; align-items: center; gap: .6rem; margin
 footer, small { font-family: var(--font-sans); }
 small { color: var(--faint-ink); font-size: .8rem; }
 
-.forecast { padding-top: .5rem; border-top: 1px solid var(--rule); font: .88rem/1.5 var(--font-sans); }
+.call, .forecast { padding-top: .5rem; border-top: 1px solid var(--rule); }
+.call { display: grid; justify-items: start; gap: .5rem; outline: none; }
+.call button { font-family: var(--font-sans); }
+.forecast { font: .88rem/1.5 var(--font-sans); }
 
 .news { margin: 0; padding: 0; list-style: none; font: .88rem/1.5 var(--font-sans); }
 .news li { margin: 0; }

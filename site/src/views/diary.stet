@@ -2,9 +2,10 @@
 import ../game
 import ../rules/people { Person }
 import ../rules/room { forecast }
-import ../rules/week { Day }
-import ../words/news { foretelling, news }
+import ../rules/week { Day, MadeCall }
+import ../words/news { News, call_news, foretelling, news }
 import ../words/strangers { after_refusal, after_welcome, arrival, headline, plea }
+import ../words/telephone { homecoming, reply, request }
 import ./labels { Name }
 
 pub view Diary() {
@@ -59,6 +60,7 @@ view Evening(day: Day) {
     <h2>"There never was any {day.stranger.called}"</h2>
     <p>{after_refusal(day)}</p>
   }
+  if game.week.made is some(made) { <Conversation made={made}/> }
   if forecast(game.week) is some(tomorrow) { <p class="forecast">{foretelling(tomorrow)}</p> }
   <footer>
     <BedButton/>
@@ -67,13 +69,33 @@ view Evening(day: Day) {
   </footer>
 }
 
+view Conversation(made: MadeCall) {
+  stranger = made.before.holder(made.call.part)
+  sibling = made.call.part.sibling
+
+  <section class="call" id="call" tabindex="-1" aria-label="Tonight’s call">
+    <p class="request">{request(made.call, stranger)}</p>
+    <blockquote>
+      {reply(made.call, stranger)} " " <cite>"— " <Name person={stranger}/></cite>
+    </blockquote>
+    if made.before.share(sibling) == 0 { <p class="homecoming">{homecoming(sibling)}</p> }
+    <NewsList items={call_news(made.call, made.before, game.cast)}/>
+    <button class="small" on.click={game.play(:take_back_call, event)}>"Take back the call"</button>
+  </section>
+}
+
 view BedButton() {
   <button class="primary" on.click={game.play(:sleep, event)}>"Go to bed"</button>
 }
 
+// Tonight's call has news of its own, and doesn't change this.
 pub view Bulletin(stranger: Person) {
+  <NewsList items={news(game.week.before_call(), stranger)}/>
+}
+
+view NewsList(items: List<News>) {
   <ul class="news">
-    for item in news(game.cast, stranger) {
+    for item in items {
       <li class.grave={item.is_grave}><Name person={item.person}/> " {item.text}."</li>
     }
   </ul>

@@ -1,4 +1,5 @@
-// Sentences about what a gift has done, why it can't be made, and who is coming.
+// Sentences about what a gift or a call has done, why a gift can't be made, and who is coming.
+import ../rules/call { Call }
 import ../rules/cast { Cast, Obstacle }
 import ../rules/character { character_of }
 import ../rules/people { Person, siblings }
@@ -25,7 +26,7 @@ pub data News { key person: Person, text: Text, is_grave: Bool = false }
 pub fn news(cast: Cast, stranger: Person) -> List<News> {
   before = cast.without(stranger)
   losers = siblings.filter(sibling => cast.share(sibling) < before.share(sibling))
-  var items = losers.map(sibling => sibling_news(before, cast, sibling))
+  var items = losers.map(sibling => change(before, cast, sibling, suffix: " left"))
   if character_of(cast, stranger) is some(character) {
     items.push(News { person: stranger, text: "becomes {epithet(character.manner())}" })
   }
@@ -33,17 +34,32 @@ pub fn news(cast: Cast, stranger: Person) -> List<News> {
   items
 }
 
-fn sibling_news(before: Cast, after: Cast, person: Person) -> News {
+// What a call has made of each sibling whose part it moved, eldest first, and of the stranger.
+pub fn call_news(call: Call, before: Cast, after: Cast) -> List<News> {
+  concerned = siblings.filter(it => it == call.part.sibling or call.exchange?.sibling == some(it))
+  people = concerned.sorted_by(it => it.born) + [before.holder(call.part)]
+  people.map(person => change(before, after, person))
+}
+
+fn change(before: Cast, after: Cast, person: Person, suffix: Str = "") -> News {
   now = character_of(after, person) else return News { person, text: "vanishes", is_grave: true }
-  was = character_of(before, person).map(character => character.manner())
-  verb = if was == some(now.manner()) { "is still" } else { "becomes" }
-  left = now.parts.size.with_noun("part", "parts")
-  News { person, text: "{verb} {epithet(now.manner())}, with {left} left" }
+  verb = match character_of(before, person) {
+    none => "comes back as"
+    some(was) => if was.manner() == now.manner() { "is still" } else { "becomes" }
+  }
+
+  share = now.parts.size.with_noun("part", "parts")
+  News { person, text: "{verb} {epithet(now.manner())}, with {share}{suffix}" }
 }
 
 pub fn foretelling(forecast: Forecast) -> Text {
   day = forecast.day
-  stories = if forecast.room == 0 { "no story" } else { forecast.room.with_noun("story", "stories") }
+  stories = if forecast.room == 0 {
+    "no story"
+  } else {
+    forecast.room.with_noun("story", "stories")
+  }
+
   "Somebody born in {day.stranger.born} is coming tomorrow, and needs {day.asks} parts. "
     + "There is room in {stories}."
 }
