@@ -58,7 +58,8 @@ h1, h2, h3 { font-weight: 400; letter-spacing: 0; }
   scrollbar-width: thin;
 }
 
-.mantel > .print { justify-self: center; width: min(100%, max(20rem, (100dvh - 23rem) * 1.45)); }
+.mantel > .print { justify-self: center; width: min(100%, max(20rem, (100dvh - var(--diary-room, 23rem)) * 1.45)); }
+.mantel:has(.telephone, .call) { --diary-room: 33rem; }
 .sheaf { display: grid; grid-template-columns: minmax(0, 1fr); gap: 1.25rem; }
 
 .paper {
@@ -77,6 +78,18 @@ h1, h2, h3 { font-weight: 400; letter-spacing: 0; }
   font: 600 .75rem var(--font-sans);
   letter-spacing: .12em;
   text-transform: uppercase;
+}
+
+/* Beside a part is a button, by morning or by night, or the reason that there isn't one. */
+.gift, .ask, .excuse { flex: none; width: 8.2rem; font-family: var(--font-sans); }
+.gift, .ask { border: 1px solid var(--ballpoint); background: none; color: var(--ballpoint); }
+.gift:hover, .ask:hover { background: #24408e1a; }
+.gift.given { background: var(--ballpoint); color: #fff; }
+.excuse { color: var(--faint-ink); font-size: .76rem; line-height: 1.25; text-align: center; }
+
+@media (max-width: 600px) {
+  .gift, .ask, .excuse { width: auto; }
+  .excuse { text-align: left; }
 }
 
 @media (max-width: 900px) {

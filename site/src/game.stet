@@ -23,7 +23,11 @@ pub fn play(move: Move, click: PointerEvent) {
   if is_second(click) { return }
   seen = copy @week
   is_played = @progress.change(it => it.play(move, seen))
-  if not is_played or move is not :give(_) | :take_back(_) { turn_to_diary() }
+  match move {
+    :give(_) | :take_back(_) if is_played => {}
+    :ring(_) if is_played => turn_to_call()
+    else => turn_to_diary()
+  }
 }
 
 // The endings that have been found are kept.
@@ -40,10 +44,17 @@ pub fn live_again(click: PointerEvent) {
 }
 
 // The rest of a double click lands on whatever the first click put under the pointer.
-fn is_second(click: PointerEvent) -> Bool { click.click_count > 1 }
+pub fn is_second(click: PointerEvent) -> Bool { click.click_count > 1 }
 
 // The button that was pressed has gone, and the news is at the top of the page.
 fn turn_to_diary() {
   Window.focus("diary")
   Window.scroll_to("top")
+}
+
+// A call's news is well down the diary. Coming to it from above shows its start, however long it is.
+fn turn_to_call() {
+  Window.focus("call")
+  Window.scroll_to("top")
+  Window.scroll_into_view("call")
 }

@@ -1,4 +1,5 @@
-// What the page should show of a person or a call, worked out the slow way from who holds each part.
+// What the page should show of a person or a call, worked out the slow way from who holds each
+// part.
 import test_tabs { BrowserTab, css }
 import ./art/looks { look_of }
 import ./art/poses { mouth }
@@ -46,7 +47,8 @@ pub fn expect_drawn(tab: BrowserTab, selector: Str, person: Person, streak: Stre
 // The calls that could be made about a part, from the rules as a player is told them.
 pub fn possible_calls(week: Week, part: Part) -> List<Call> {
   :evening(today) = week.hour else return []
-  day = Day.all[..Int(today)].first_where(it => it.stranger == week.cast.holder(part)) else return []
+  day = Day.all[..Int(today)].first_where(it => it.stranger == week.cast.holder(part))
+    else return []
   if week.made is not none { return [] }
 
   kept = held_by(week, day.stranger).filter(other => other != part)

@@ -6,6 +6,7 @@ import ./rules/parts { Part }
 import ./rules/plays { gifts }
 import ./rules/record { record_of }
 import ./rules/week { Day, Week }
+import ./words/anecdotes { role }
 
 pub const slot_name = "room-in-the-photograph"
 
@@ -42,6 +43,14 @@ pub fn turn_away(tab: BrowserTab, days: Int) {
     tab.click(css(".choices button:first-child"))
     tab.click("Go to bed")
   }
+}
+
+pub fn ask_for(tab: BrowserTab, part: Part) { tab.click("Ask for it back: {role(part)}") }
+
+// Asks for a part back, and chooses what to give for it.
+pub fn ring(tab: BrowserTab, part: Part, exchange: Part?) {
+  ask_for(tab, part)
+  tab.click(css(".choice .what", text: exchange.map(it => role(it)) else "Nothing in exchange"))
 }
 
 // How solid someone is in the photograph.

@@ -5,6 +5,7 @@ import ../rules/parts { Anecdote, Part }
 import ../words/anecdotes { closing, opening, role, telling }
 import ./labels { Name, StreakTag }
 import ./offer { GiftButton }
+import ./telephone { AskButton }
 
 pub view Album() {
   <div class="sheaf">
@@ -78,5 +79,6 @@ view Passage(part: Part) {
       </p>
     </div>
     if game.newcomer is some(stranger) { <GiftButton part={part} stranger={stranger}/> }
+    <AskButton part={part}/>
   </div>
 }

@@ -7,6 +7,7 @@ import ../words/anecdotes { role }
 import ../words/manners { epithet, sketch }
 import ./labels { Cameo, Name, StreakTag }
 import ./offer { GiftButton }
+import ./telephone { AskButton }
 
 pub view Characters() {
   <div class="sheaf">
@@ -52,6 +53,7 @@ view PartsOfStreak(character: Character, streak: Streak) {
         <li>
           <span>{role(part)} " " <small>{part.anecdote.year}</small></span>
           if game.newcomer is some(stranger) { <GiftButton part={part} stranger={stranger}/> }
+          <AskButton part={part}/>
         </li>
       }
     </ul>

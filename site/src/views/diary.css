@@ -14,8 +14,10 @@ footer { display: flex; flex-wrap: wrap; align-items: center; gap: .6rem; margin
 footer, small { font-family: var(--font-sans); }
 small { color: var(--faint-ink); font-size: .8rem; }
 
-.call, .forecast { padding-top: .5rem; border-top: 1px solid var(--rule); }
-.call { display: grid; justify-items: start; gap: .5rem; outline: none; }
+.call, .telephone, .forecast { padding-top: .5rem; border-top: 1px solid var(--rule); }
+
+/* The scroll margin brings the forecast and the buttons into view along with the call. */
+.call { display: grid; justify-items: start; gap: .5rem; outline: none; scroll-margin-bottom: 8rem; }
 .call button { font-family: var(--font-sans); }
 .forecast { font: .88rem/1.5 var(--font-sans); }
 

@@ -1,9 +1,3 @@
-.gift, .excuse { flex: none; width: 8.2rem; font-family: var(--font-sans); }
-.gift { border: 1px solid var(--ballpoint); background: none; color: var(--ballpoint); }
-.gift:hover { background: #24408e1a; }
-.gift.given { background: var(--ballpoint); color: #fff; }
-.excuse { color: var(--faint-ink); font-size: .76rem; line-height: 1.25; text-align: center; }
-
 .answer {
   position: fixed;
   inset: auto 0 0;
@@ -41,9 +35,6 @@
 }
 
 @media (max-width: 600px) {
-  .gift, .excuse { width: auto; }
-  .excuse { text-align: left; }
-
   /* The long sentence needs their line, or the bar would cover the foot of the page. */
   .crowded .slots { display: none; }
 }
