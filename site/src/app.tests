@@ -31,6 +31,7 @@ test "the help opens and closes" with test_tabs {
   tab = open_tab("/")
   tab.click("How it works")
   expect tab.texts(css(".help li")).first() == "duty the responsible one"
+  expect tab.has_text(css(".help"), "ask for a part back")
   tab.click("Close")
   expect tab.count(css(".help")) == 0
 }
@@ -208,4 +209,10 @@ test "the photograph, album and cards follow a random week, morning and night" w
   expect_desk(
     play_at_random(u32(seed), if seed % 2 == 0 { Hour.morning(day) } else { :evening(day) })
   )
+}
+
+test "the photograph, album and cards follow a random week's calls" with test_tabs {
+  set_time_limit(120s)
+  seed = each(0..10)
+  expect_desk(play_at_random(u32(seed), :evening(Day.all[1 + seed % 5]), calls: true))
 }

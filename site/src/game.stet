@@ -52,7 +52,8 @@ fn turn_to_diary() {
   Window.scroll_to("top")
 }
 
-// A call's news is well down the diary. Coming to it from above shows its start, however long it is.
+// A call's news is well down the diary. Coming to it from above shows its start, however long it
+// is.
 fn turn_to_call() {
   Window.focus("call")
   Window.scroll_to("top")

@@ -45,6 +45,11 @@ pub fn turn_away(tab: BrowserTab, days: Int) {
   }
 }
 
+pub fn welcome(tab: BrowserTab, parts: [Part]) {
+  press_parts(tab, parts)
+  tab.click(css(".choices .primary"))
+}
+
 pub fn ask_for(tab: BrowserTab, part: Part) { tab.click("Ask for it back: {role(part)}") }
 
 // Asks for a part back, and chooses what to give for it.

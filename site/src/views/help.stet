@@ -25,6 +25,16 @@ pub view Help(on.close) {
         "So you can lift a sibling’s burdens by giving them away. But siblings fade with every part "
         "they lose, and vanish with the last. Whoever remains comes to the reunion on Sunday."
       </p>
+      <p>
+        "Each night you may ring one stranger from an earlier day, and ask for a part back. It "
+        "returns to its real sibling, even one who has vanished. Give the stranger another part "
+        "that they could take, or nothing if they have more than they asked for. You can take back "
+        "the call until you go to bed."
+      </p>
+      <p>
+        "Until Friday night, the diary also says who is coming tomorrow, and how many stories have "
+        "room for them. A call may make more."
+      </p>
     </div>
     <footer><button class="primary" on.click={on.close()}>"Close"</button></footer>
   </dialog.Dialog>

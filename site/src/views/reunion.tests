@@ -107,3 +107,8 @@ test "a random week's reunion shows whoever holds a part" {
   set_time_limit(120s)
   expect_reunion(play_at_random(u32(each(0..20)), :reunion))
 }
+
+test "the reunion follows a random week's calls" {
+  set_time_limit(120s)
+  expect_reunion(play_at_random(u32(each(0..8)), :reunion, calls: true))
+}

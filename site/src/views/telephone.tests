@@ -2,12 +2,17 @@ import test_tabs { BrowserTab, css, open_tab }
 import ../model { possible_calls }
 import ../rules/plays { play_at_random, play_night, play_to }
 import ../rules/week { Day, Week }
-import ../steps { ask_for, expect_in_plain_view, open_week, ring, save_unheard }
+import ../steps {
+  ask_for, expect_in_plain_view, opacity, open_monday, open_save, open_week, press_parts, ring,
+  save_unheard, slot_name, turn_away, welcome,
+}
 import ../words/manners { streak_name }
 
 with test_tabs
 
-fn tuesday_night() -> Week { play_night(:tuesday, [[:broke_window, :drove, :cooked]]) }
+const felix_three: List<Part> = [:broke_window, :drove, :cooked]
+
+fn tuesday_night() -> Week { play_night(:tuesday, [felix_three]) }
 
 test "a part can be asked for from its card" {
   tab = open_week(tuesday_night())
@@ -150,4 +155,228 @@ test "starting over forgets every call" {
   tab.click("Start over")
   tab.click("Start the week over")
   expect tab.screen() == open_week(Week()).screen()
+}
+
+// The tests from here on are whole stories, played by the page's own buttons.
+
+// Goes to bed, and turns away this many strangers, which ends on the night of the last.
+fn pass_days(tab: BrowserTab, days: Int) {
+  tab.click("Go to bed")
+  turn_away(tab, days - 1)
+  tab.click(css(".choices button:first-child"))
+}
+
+fn welcome_next(tab: BrowserTab, parts: [Part]) {
+  tab.click("Go to bed")
+  welcome(tab, parts)
+}
+
+fn askable(tab: BrowserTab) -> List<Text> { tab.texts(css(".passage:has(.ask) .role")) }
+fn heard(tab: BrowserTab) -> List<Text> { tab.texts(css("#call li")) }
+fn roles(parts: [Part]) -> List<Text> { parts.map(part => "{role(part)}") }
+
+fn parts_shown(tab: BrowserTab, name: Str) -> List<Part> {
+  holders = tab.texts(css(".telling .name"))
+  Part.all.filter(part => holders[Int(part)] == name)
+}
+
+fn has_room_in(tab: BrowserTab, stories: Int) -> Bool {
+  tab.has_text(css(".forecast"), "There is room in {stories} stories.")
+}
+
+test "Felix gives up a part for nothing, and the call is taken back" {
+  four: List<Part> = [:broke_window, :drove, :lit_fuse, :cooked]
+  tab = open_monday()
+  welcome(tab, four)
+  expect tab.count(css(".ask, .excuse, .telephone")) == 0
+  expect tab.texts(css(".forecast"))
+    == ["Somebody born in 1973 is coming tomorrow, and needs 4 parts. There is room in 11 stories."]
+  pass_days(tab, 1)
+  night = tab.screen()
+  expect askable(tab) == roles(four) and has_room_in(tab, 9)
+  expect tab.has_text(css(".telephone"), "I could make one call tonight")
+
+  ring(tab, :drove, none)
+  expect heard(tab) == [
+    "Ruth becomes the responsible one, with 8 parts.",
+    "Felix becomes the black sheep, with 3 parts.",
+  ]
+  expect tab.has_text(css("#call blockquote"), "Have it, have it.")
+  expect tab.has_text(css("#part-drove"), "So Ruth drove, at 19") and has_room_in(tab, 10)
+  expect tab.count(css(".ask, .excuse, .telephone, .homecoming")) == 0
+  tab.click("Take back the call")
+  expect tab.screen() == night
+}
+
+test "Felix takes an exchange in the same story, and nothing moves until it's chosen" {
+  tab = open_monday()
+  welcome(tab, felix_three)
+  pass_days(tab, 1)
+  (night, saved) = (tab.screen(), tab.stored(:local, slot_name))
+  ask_for(tab, :broke_window)
+  offered = tab.texts(css(".choice .what"))
+  expect offered.size == 18
+  expect tab.texts(css(".choice")).first() == "the one who bowled 1971 daring from Ruth"
+  expect ["Nothing in exchange", "the baby", "the one who walked out"].all(
+    it => not offered.has(it)
+  )
+  if each(true, false) { tab.click("Cancel") } else { tab.reload() }
+  expect tab.screen() == night and tab.stored(:local, slot_name) == saved
+
+  ring(tab, :broke_window, :bowled)
+  expect heard(tab) == [
+    "Ruth becomes the responsible one, with 6 parts.",
+    "Danny is still the black sheep, with 9 parts.",
+    "Felix is still the responsible one, with 3 parts.",
+  ]
+}
+
+test "Ruth comes back with one part, and has a seat on Sunday" {
+  tab = open_monday()
+  turn_away(tab, 2)
+  welcome(tab, Part.all.filter(part => part.sibling == :ruth))
+  pass_days(tab, 1)
+  expect tab.count(css(".empty-shoes")) == 1
+  ring(tab, :took_boat, none)
+  expect heard(tab) == [
+    "Ruth comes back as the daredevil, with 1 part.",
+    "Gus is still the responsible one, with 8 parts.",
+  ]
+  expect tab.has_text(css(".homecoming"), "Oh, Ruth")
+  expect opacity(tab, "ruth") == "28%" and tab.count(css(".empty-shoes")) == 0
+  tab.click("Characters")
+  expect tab.texts(css("#character-ruth h3")) == ["Ruth, the daredevil"]
+  pass_days(tab, 2)
+  tab.click("Go to bed")
+  expect tab.count(css(".diner[data-person=ruth]")) == 1 and tab.count(css(".empty-chair")) == 0
+  expect tab.texts(css(".chapter h2")) == ["More of Us, Much the Same"]
+}
+
+test "a call makes room for Iris, who then can't spare every part" {
+  tab = open_monday()
+  welcome(tab, [:saved_fish, :found_comet, :gave_speech])
+  welcome_next(tab, [:baby, :carried_home, :left_behind, :not_woken])
+  welcome_next(tab, [:bowled, :held_baby, :climbed_tower, :drove, :danced])
+  expect has_room_in(tab, 5)
+  expect askable(tab) == roles([
+    :baby, :saved_fish, :carried_home, :left_behind, :found_comet, :not_woken, :gave_speech,
+  ])
+  welcome_news = tab.texts(css("#diary > .news li"))
+  expect welcome_news.has("Ruth is still the responsible one, with 4 parts left.")
+
+  ring(tab, :gave_speech, :cooked)
+  expect has_room_in(tab, 6) and tab.texts(css("#diary > .news li")) == welcome_news
+  expect heard(tab).first() == "Ruth is still the responsible one, with 3 parts."
+  tab.click("Go to bed")
+  expect tab.texts(css(".tally")) == ["Iris needs 6 parts"]
+  welcome(tab, [:broke_window, :said_word, :left_gate, :lit_fuse, :crossed_ice, :gave_speech])
+  pass_days(tab, 1)
+  expect tab.texts(css("#part-said_word .excuse, #part-gave_speech .excuse"))
+    == ["Iris can’t spare it", "Iris can’t spare it"]
+  ask_for(tab, :broke_window)
+  expect tab.texts(css(".choice .what")) == ["the one who wasn’t picked"]
+  tab.click(css(".choice"))
+  expect tab.has_text(css("#call blockquote"), "another day. — Iris")
+}
+
+test "thinking again undoes a call that took a part from the refused offer" {
+  tab = open_monday()
+  welcome(tab, felix_three)
+  tab.click("Go to bed")
+  press_parts(tab, [:baby, :took_boat])
+  morning = tab.screen()
+  tab.click("Turn her away")
+  ring(tab, :drove, :took_boat)
+  tab.reload()
+  expect parts_shown(tab, "Felix") == [Part.broke_window, :cooked, :took_boat]
+  tab.click("Think again")
+  expect parts_shown(tab, "Felix") == felix_three
+  expect parts_shown(tab, "Nell") == [Part.baby, :took_boat]
+  expect tab.texts(css(".tally")) == ["Nell needs 2 more"] and tab.screen() == morning
+}
+
+test "an exchange on the last night takes Ruth's last part" {
+  tab = open_monday()
+  welcome(tab, [:broke_window, :left_gate, :lit_fuse])
+  pass_days(tab, 1)
+  welcome_next(tab, Part.all.filter(part => part.sibling == :ruth and part != :took_boat))
+  pass_days(tab, 3)
+  expect tab.is_visible("Saturday night") and tab.count(css(".forecast")) == 0
+  ring(tab, :lit_fuse, :took_boat)
+  expect heard(tab) == [
+    "Ruth vanishes.",
+    "Danny is still the soft heart, with 7 parts.",
+    "Felix is still the black sheep, with 3 parts.",
+  ]
+  tab.click("Go to bed")
+  expect tab.texts(css(".chapter h2")) == ["One Place Too Many"]
+  expect tab.count(css(".ask, .excuse, .telephone, #call")) == 0
+}
+
+fn expect_reload_changes_nothing(tab: BrowserTab) {
+  shown = tab.screen()
+  tab.reload()
+  expect tab.screen() == shown
+}
+
+test "three calls free Felix for the title's ending, with a reload after every step" {
+  set_time_limit(120s)
+  nell: List<Part> = [
+    :baby, :carried_home, :measured_snow, :built_rocket, :ran_for_help, :fixed_fountain, :not_told,
+    :read_notebook,
+  ]
+  vera: List<Part> = [
+    :broke_window, :said_word, :left_gate, :left_behind, :wrote_letter, :gave_speech, :cooked,
+    :signed_forms, :not_woken,
+  ]
+  days: List<(List<Part>, Call?)> = [
+    (felix_three, none),
+    (nell, Call { part: :drove, exchange: :held_baby }),
+    ([], Call { part: :cooked, exchange: :crossed_ice }),
+    ([], Call { part: :broke_window, exchange: :took_boat }),
+    ([], none),
+    (vera, none),
+  ]
+
+  tab = open_monday()
+  for (parts, call) in days {
+    for part in parts {
+      press_parts(tab, [part])
+      expect_reload_changes_nothing(tab)
+    }
+
+    tab.click(
+      css(if parts.is_empty() { ".choices button:first-child" } else { ".choices .primary" })
+    )
+    expect_reload_changes_nothing(tab)
+    if call is some(it) { ring(tab, it.part, it.exchange) }
+    expect_reload_changes_nothing(tab)
+    tab.click("Go to bed")
+    expect_reload_changes_nothing(tab)
+  }
+
+  expect tab.texts(css("#guest-felix h3")) == ["Felix, the daredevil"]
+  expect tab.texts(css(".chapter h2")) == ["Room in the Photograph"]
+}
+
+// The page wrote this before it had a telephone.
+const save_before_calls = `{"record":{"hour":{"evening":"tuesday"},"gifts":[{"part":"broke_window","to":"felix"},{"part":"drove","to":"felix"},{"part":"lit_fuse","to":"felix"},{"part":"cooked","to":"felix"}],"offer":[]},"endings":["as_it_was"]}`
+
+test "a save from before calls opens, and a call that's edited to break a rule is dropped whole" {
+  tab = open_save(save_before_calls)
+  night = tab.screen()
+  expect tab.is_visible("Tuesday night") and tab.count(css("[role=alert]")) == 0
+  ring(tab, :drove, none)
+  expect heard(tab).first() == "Ruth becomes the responsible one, with 8 parts."
+
+  saved = tab.stored(:local, slot_name) else ""
+  call = `"call":{"part":"drove"`
+  expect saved.contains(call)
+  tab.store(:local, slot_name, saved.replace(call, call + `,"exchange":"baby"`))
+  tab.reload()
+  expect tab.screen() == night and tab.texts(css("#part-baby .name")) == ["Kit"]
+  expect parts_shown(tab, "Felix") == [Part.broke_window, :drove, :lit_fuse, :cooked]
+  pass_days(tab, 4)
+  tab.click("Go to bed")
+  expect tab.texts(css(".found")) == ["Just As It Was", "More of Us, Much the Same"]
 }
