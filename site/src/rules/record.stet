@@ -91,6 +91,12 @@ pub fn Record.replay(self) -> Week {
   }
 
   var week = @replay_days()
+  prove every saved: Week {
+    if is_record_of(self, saved) { week == saved }
+  } by {
+    if is_record_of(self, saved) { same_holders(week.cast, saved.cast) }
+  }
+
   if @call is some(call) { week.ring(call) }
   week
 }
@@ -123,6 +129,15 @@ fn Record.replay_days(self) -> Week {
     }
 
     @replay_answer(edit week, day)
+  }
+
+  // The strangers whose days weren't replayed have nothing in the saved week either.
+  prove every saved: Week {
+    every day: Day {
+      every part: Part {
+        saved.hour.has_met(day) or saved.cast.holder(part) != day.stranger
+      }
+    }
   }
 
   if @hour == :reunion { week.sleep() }
@@ -218,7 +233,18 @@ fn Record.replay_answer(self, edit week: Week, day: Day) {
 }
 
 // Saving loses nothing, so what's proved of a Week holds from one move on the page to the next.
-pub proof fn reads_back(week: Week) { claim record_of(week).replay() == week }
+pub proof fn reads_back(week: Week) {
+  claim record_of(week).replay() == week
+
+  uncalled = after_move(week, :take_back_call)
+  if week.made is some(made) {
+    again = after_move(uncalled, :ring(made.call))
+    same_holders(again.cast, week.cast)
+    prove again == week
+  } else {
+    prove uncalled == week
+  }
+}
 
 // No earlier stranger has a part that's due to today's.
 proof fn is_unclaimed(cast: Cast, saved: Cast, part: Part, day: Day) {
@@ -229,7 +255,7 @@ proof fn is_unclaimed(cast: Cast, saved: Cast, part: Part, day: Day) {
 // A refused offer has the saved week's earlier gifts and no later ones, so once its own day has
 // caught up, the cast is the one that was refused.
 proof fn is_whole_offer(before: Cast, after: Cast, saved: Week, offered: Cast, day: Day) {
-  require saved.hour == :evening(day) and saved.refused == some(offered)
+  require saved.hour == :evening(day) and saved.refused == some(offered) and saved.made is none
   require has_caught_up(before, saved.cast, Int(day))
   require if has_caught_up(before, offered, Int(day)) {
     has_caught_up(after, offered, Int(day) + 1)

@@ -1,7 +1,9 @@
 // The week: a stranger each morning, your answer by evening, perhaps a telephone call at night, and
 // the reunion on Sunday.
 import json { Json }
-import ./call { Call, after_call, is_fair, moves_just }
+import ./call {
+  Call, after_call, calls_about, comes_before, is_fair, moves_just, shares_after_call,
+}
 import ./cast { Cast, changes_only, other_shares_stay }
 import ./parts { Part }
 import ./people { Person }
@@ -231,19 +233,25 @@ fn Week.allows(self, call: Call) -> Bool {
   after_call(@cast, call, day.asks) is not none
 }
 
-// The ways to ask for a part back: for nothing, and then for each exchange in the album's order.
+// The ways in which you can ask for a part back now.
 pub fn Week.calls_for(self, part: Part) -> List<Call> {
   claim every call: Call {
     result.has(call) == (call.part == part and @made is none and may_call(@cast, @hour, call))
   }
 
-  var calls: List<Call> = [Call { part }]
-  for taken in Part.all { calls.push(Call { part, exchange: taken }) }
-  calls.filter(call => @allows(call))
+  claim every later in 0..result.size {
+    every earlier in 0..later { comes_before(result[earlier], result[later]) }
+  }
+
+  calls_about(part).filter(call => @allows(call))
 }
 
 pub fn Week.can_call(self) -> Bool {
   claim result == (@made is none and any call: Call { may_call(@cast, @hour, call) })
+
+  prove every part: Part {
+    if @calls_for(part).first() is some(call) { @made is none and may_call(@cast, @hour, call) }
+  }
 
   Part.all.any(part => not @calls_for(part).is_empty())
 }
@@ -259,6 +267,7 @@ pub fn Week.ring(edit self, call: Call) {
 
   day = @day_to_ring(call.part) else return
   after = after_call(@cast, call, day.asks) else return
+  proof shares_after_call(@cast, after, call)
   @made = MadeCall { call, before: @cast }
   @cast = after
 }
@@ -267,7 +276,9 @@ pub fn Week.take_back_call(edit self) {
   claim @hour == old @hour and @refused == old @refused
   claim @made is none and identical(@cast, (old self).before_call())
 
-  if @made.take() is some(made) { @cast = made.before }
+  made = @made.take() else return
+  proof shares_after_call(made.before, @cast, made.call)
+  @cast = made.before
 }
 
 // An answer can be changed until you've slept on it. The call is undone, and a refused offer comes
@@ -391,10 +402,14 @@ pub fn Week.play(edit self, move: Move) {
   }
 }
 
-// Whichever answer you give, thinking again leaves the morning just as it was.
+// Whichever answer you give, and whatever call you then make, thinking again leaves the morning
+// just as it was.
 pub proof fn answers_can_be_undone(morning: Week, answer: Move) {
   require morning.hour is :morning(_) and (answer == :welcome or answer == :turn_away)
   claim after_move(after_move(morning, answer), :reconsider) == morning
+  claim every call: Call {
+    after_move(after_move(after_move(morning, answer), :ring(call)), :reconsider) == morning
+  }
 }
 
 // Taking back a call leaves the night just as it was, so you may make another. And thinking again
