@@ -36,6 +36,13 @@ test "the help opens and closes" with test_tabs {
   expect tab.count(css(".help")) == 0
 }
 
+test "the help opens at its start on a phone" with test_tabs {
+  tab = open_tab("/")
+  tab.resize(360, 640)
+  tab.click("How it works")
+  expect 0.0 < tab.bounding_box(css(".help h2")).y < 100.0
+}
+
 test "a morning and the reunion both fit a phone" with test_tabs {
   set_time_limit(120s)
   tab = open_monday()

@@ -7,7 +7,8 @@ import ./labels { StreakTag }
 pub view Help(on.close) {
   <dialog.Dialog class="light how" aria-label="How it works" on.close={on.close()}>
     <div class="help">
-      <h2>"How it works"</h2>
+      // With the focus on Close, a short window would open at the end.
+      <h2 tabindex="-1" autofocus>"How it works"</h2>
       <p>
         "Each morning for six days, a stranger appears in the photograph. To welcome one, give them "
         "parts that your siblings played in the album. They need more each day, and may have more "
