@@ -157,6 +157,39 @@ test "starting over forgets every call" {
   expect tab.screen() == open_week(Week()).screen()
 }
 
+test "when the strangers hold every part, only one with more than they asked for can spare any" {
+  tab = open_week(play_to(:cuckoos, until: :evening(:saturday)))
+
+  // Gus and Iris have more than they asked for, and Vera only came today.
+  expect tab.count(css(".ask")) == 14 and tab.count(css(".excuse")) == 14
+  expect tab.count(css(".telephone")) == 1
+  ask_for(tab, :drove)
+  expect tab.texts(css(".choice")) == ["Nothing in exchange"]
+}
+
+test "when nobody can spare anything, the diary offers no call" {
+  // Vera has all that the others didn't ask for.
+  given: List<List<Part>> = [
+    [:held_baby, :commentated, :walked_out],
+    [:measured_snow, :had_blankets, :wore_cosy, :not_told],
+    [:bowled, :drove, :wrote_letter, :signed_forms, :read_notebook],
+    [:not_picked, :saved_fish, :built_rocket, :crossed_ice, :found_comet, :danced],
+    [:baby, :carried_home, :nursed_lamb, :sang, :fixed_fountain, :shaved_dad, :kept_spoonful],
+    [
+      :broke_window, :said_word, :climbed_tower, :left_gate, :left_behind, :lit_fuse, :ran_for_help,
+      :not_woken, :gave_speech, :cooked, :took_boat,
+    ],
+  ]
+
+  tab = open_week(play_night(:saturday, given))
+  expect tab.count(css(".excuse")) == 25 and tab.count(css(".ask, .telephone")) == 0
+}
+
+test "random clicks at night never break the page" {
+  set_time_limit(120s)
+  open_week(play_to(:scapegoat, until: :evening(:wednesday))).run_random_steps(60)
+}
+
 // The tests from here on are whole stories, played by the page's own buttons.
 
 // Goes to bed, and turns away this many strangers, which ends on the night of the last.
