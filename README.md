@@ -47,7 +47,8 @@ These are proved for every sequence of moves, including while a stranger is tryi
 - **A stranger is found to have too little room exactly when no choice of parts that morning could
   welcome them.** The number of stories that's found is then the most parts that they could have,
   and it stays the same all morning.
-- **The room that's foretold at bedtime is the room that the morning finds.**
+- **The room that's foretold at bedtime is the room that the morning finds:** the most parts that
+  tomorrow's stranger can be given. There's a forecast on just the nights from Monday to Friday.
 - **Taking back a call leaves the night just as it was. Thinking again leaves the morning just as it
   was,** whichever the answer, and whether or not you've made a call. A stranger who has been turned
   away holds no part, and their offer is kept only for that night.
@@ -64,9 +65,9 @@ These are proved for every sequence of moves, including while a stranger is tryi
   always fainter.
 - You get the one ending that describes the family: who has come, who is lost and who is burdened.
   An ending is found only by reaching it, stays found, and counts once.
-- A week that's saved, written as JSON and replayed is the same week. So a move on the saved week is
-  the move that the rules make. Replaying a save that's been edited by hand never crashes, and gives
-  a week that keeps the rules about who holds what.
+- A week that's saved, written as JSON and replayed is the same week, with its call. So a move on
+  the saved week is the move that the rules make. Replaying a save that's been edited by hand never
+  crashes, and gives a week that keeps the rules about who holds what.
 - A move is played only if the saved week is the one that it was meant for.
 - The page only saves from its three functions for a move, starting over and living the week again.
   None of them makes a blank save of its own, and it only starts over after you've confirmed that.
@@ -92,7 +93,11 @@ These things are only tested:
 - That the bar tells of too little room just when it's found, in the right words, and that four
   sizes of phone show all of that sentence and both answers. In a very short window, the bar is at
   the foot of the page instead.
-- That a save from before offers were kept still opens, with its endings.
+- That a save from before offers or calls were kept still opens, with its endings, and that a call
+  which is edited to break a rule is dropped whole.
+- That the night's buttons and choices show just the calls that were found, and the diary the room
+  that was found. That a call works by keyboard, and in four sizes of window.
+- That a call's news is true, and that the news of the night's welcome stays as it was.
 - That the bars never cover the album's focused button, in seven shapes of window.
 - That choosing a year puts the focus on its story, so that Tab goes on from there, and that the
   story's top is clear of the tabs in seven widths of window.
@@ -122,6 +127,8 @@ How the pictures look, and whether the writing suits each ending, have only been
   Going to bed folds it into the list of who holds what, where an edit is treated as any gift's is.
 - The diary says that a call is possible only if some part can be asked for. Once the call is made,
   no part has a button or says that it can't be spared.
+- The choices close if another tab changes the week. They open with the focus on Cancel, and making
+  a call takes the focus to its entry in the diary.
 - Vera has her two answers like the others, but can never be rung, since hers is the last night.
 - A save with any value that can't be read is set aside whole, endings and all. A field whose name
   the page doesn't know is skipped without a word, since a later version may have added it.
@@ -130,13 +137,16 @@ How the pictures look, and whether the writing suits each ending, have only been
 
 In site/src, rules/ has the rules and their claims, words/ has the writing, art/ draws the SVG, and
 views/ has the HTML. game.stet holds the state, and model.tests says what the page should show of a
-person. rules/plays.tests has a way to each ending, if you want it spoiled.
+person or a call. rules/plays.tests has a way to each ending, if you want it spoiled.
 
 The page uses Stet's look, tabs, dialogs, tooltips and icons. It leaves out these parts:
 
-- extra/undo, since an answer is meant to be final once you've slept, and until then a gift and an
-  answer each have their own button to take them back.
-- extra/sortable, since parts have no order to choose, and each can go to only one person a day.
-- extra/data_table, since a card's parts are a short list with nothing to sort or filter.
+- extra/undo, since an answer is meant to be final once you've slept, and until then a gift, an
+  answer and a call each have their own button to take them back.
+- extra/sortable, since parts have no order to choose, and each has only one place to go at a time.
+- extra/data_table, since a card's parts and a call's choices are short lists with nothing to sort
+  or filter.
+- widgets/menus, since a call's choices need a sentence above them and a Cancel button, which a
+  dialog has room for on a phone.
 - extra/zoomable, since the pictures have no detail to zoom in on.
 - widgets/toasts, since what a gift does has to stay in view until you answer.
