@@ -128,7 +128,8 @@ How the pictures look, and whether the writing suits each ending, have only been
 - The diary says that a call is possible only if some part can be asked for. Once the call is made,
   no part has a button or says that it can't be spared.
 - The choices close if another tab changes the week. They open with the focus on Cancel, and making
-  a call takes the focus to its entry in the diary.
+  a call takes the focus to its entry in the diary. Opening them isn't a move, so a tab that's out
+  of date shows its old choices, and catches up when one is chosen.
 - Vera has her two answers like the others, but can never be rung, since hers is the last night.
 - A save with any value that can't be read is set aside whole, endings and all. A field whose name
   the page doesn't know is skipped without a word, since a later version may have added it.

@@ -63,7 +63,8 @@ view Evening(day: Day) {
   if game.week.made is some(made) { <Conversation made={made}/> }
   if game.week.can_call() {
     <p class="telephone">
-      "I could make one call tonight, to someone I welcomed on an earlier day, and ask for a part back."
+      "I could make one call tonight, to someone I welcomed on an earlier day, and ask for a part "
+      "back."
     </p>
   }
   if forecast(game.week) is some(tomorrow) { <p class="forecast">{foretelling(tomorrow)}</p> }
