@@ -13,6 +13,11 @@ Press **Give to…** beside a part, in the album or on a character's card. Then 
 or turn them away. You can think again until you go to bed, so you can read both nights before you
 choose. The browser keeps your place, and the page tells you if that can't be saved or read.
 
+The last figure of Felix's year is smudged. Every week begins with 1963, and on Monday morning you
+can press **Read it as 1968**, and back again, until you answer. The year that you read is the year
+that he was born, so it decides which parts suit him, his age in every story and picture, and his
+seat at the reunion. Once you've slept on Monday, it stays for the rest of the week.
+
 Each night you may make one call, to a stranger whom you welcomed on an earlier day. Press **Ask for
 it back** beside one of their parts, and choose what they get in exchange. The part returns to its
 real sibling, even one who had vanished. You can take the call back until you go to bed. From Monday
@@ -130,7 +135,12 @@ How the pictures look, and whether the writing suits each ending, have only been
 - The choices close if another tab changes the week. They open with the focus on Cancel, and making
   a call takes the focus to its entry in the diary. Opening them isn't a move, so a tab that's out
   of date shows its old choices, and catches up when one is chosen.
-- Vera has her two answers like the others, but can never be rung, since hers is the last night.
+- A choice is marked as a sibling's last when it's the only part that they hold now, even if the
+  part that you're asking for would go to them.
+- If Felix is trying on a part that doesn't suit the year that you turn to, it goes back to its
+  sibling, since nobody may hold a part at the wrong age. The diary warns of that beforehand. He
+  keeps the rest, and reading the first year again doesn't give him back what he lost.
+- A save with no year opens with 1963, and so does one that's edited to have 1968 before Monday.
 - A save with any value that can't be read is set aside whole, endings and all. A field whose name
   the page doesn't know is skipped without a word, since a later version may have added it.
 
