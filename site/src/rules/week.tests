@@ -1,3 +1,4 @@
+import random
 import ./ending { Ending }
 import ./parts { misfit }
 import ./plays { play_at_random, play_to }
@@ -80,4 +81,36 @@ test "nothing changes at the reunion" (ending: Ending, moves: List<Move>) {
 
 test "the strangers ask for 3 to 8 parts" {
   expect Day.all.map(day => day.asks) == [3, 4, 5, 6, 7, 8]
+}
+
+// Plays 300 moves at random, many of them at the wrong hour, and sums up the week after each one.
+fn fingerprint(seed: Int) -> Int {
+  var week = Week(), dice = random.new(u32(seed)), sum = 0
+  for _ in 0..300 {
+    part = Part.all[dice.below(36)]
+    calls = Part.all.flat_map(it => week.calls_for(it)) + [Call { part }]
+    week.play(match dice.below(24) {
+      0..=1 => :take_back(part)
+      2..=4 => :welcome
+      5 => :turn_away
+      6 => :reconsider
+      7..=8 => :sleep
+      9..=11 => :ring(calls[dice.below(calls.size)])
+      12 => :take_back_call
+      else => :give(part)
+    })
+
+    holders = Part.all.map(it => "{week.cast.holder(it).name}").join(" ")
+    for byte in "{json.encode(week.hour)} {holders}".bytes {
+      sum = (sum * 31 + Int(byte)) % 1_000_003
+    }
+  }
+
+  sum
+}
+
+// These were taken from the rules as they stood before Felix's year was smudged.
+test "with 1963, every move does what it always did" {
+  expect [0, 1, 2, 3, 4, 5, 6, 7].map(seed => fingerprint(seed))
+    == [228362, 365000, 201032, 327370, 258909, 68586, 966623, 293808]
 }
