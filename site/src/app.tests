@@ -154,7 +154,7 @@ fn expect_album(tab: BrowserTab, week: Week) {
   expect tab.texts(css(".telling")) == Part.all.map(part => {
     holder = week.cast.holder(part)
     struck_out = if holder == part.sibling { "" } else { "{part.sibling.called} " }
-    telling(part, holder).replace(holder.called, "{struck_out}{holder.called}")
+    telling(part, holder, week.cast.reading).replace(holder.called, "{struck_out}{holder.called}")
   })
 
   for part in Part.all {

@@ -9,6 +9,7 @@ live progress = storage.slot("room-in-the-photograph", Progress())
 
 pub live week = @progress.value.week()
 pub live cast = @week.cast
+pub live reading = @cast.reading
 pub live hour = @week.hour
 pub live endings_found = @progress.value.endings_found()
 

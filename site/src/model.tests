@@ -12,6 +12,13 @@ pub fn held_by(week: Week, person: Person) -> List<Part> {
   Part.all.filter(part => week.cast.holder(part) == person)
 }
 
+// In the order of Person, with Felix as every week begins.
+const births = [1961, 1964, 1967, 1972, 1963, 1973, 1957, 1966, 1971, 1965]
+
+pub fn born_in(week: Week, person: Person) -> Int {
+  if person == :felix and week.cast.reading == :as_1968 { 1968 } else { births[Int(person)] }
+}
+
 // The morning once its stranger has been offered every part in the album.
 pub fn with_all_offered(week: Week) -> Week {
   var offered = copy week
@@ -56,7 +63,7 @@ pub fn possible_calls(week: Week, part: Part) -> List<Call> {
   if kept.size >= day.asks { calls.push(Call { part }) }
   for taken in Part.all {
     year = taken.anecdote.year
-    is_suited = taken.youngest <= year - day.stranger.born <= taken.oldest
+    is_suited = taken.youngest <= year - born_in(week, day.stranger) <= taken.oldest
       and year <= (day.stranger.died else year)
     is_in_story = kept.any(other => other.anecdote == taken.anecdote)
     if week.cast.holder(taken) == taken.sibling and is_suited and not is_in_story {

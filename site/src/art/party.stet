@@ -54,7 +54,7 @@ view Diner(cast: Cast, guest: Character) {
     data-manner={guest.manner().name}
     opacity="{cast.presence(person)}%"
   >
-    <Figure look={look_of(person)} age={person.age_in(year)} streak={guest.manner()}/>
+    <Figure look={look_of(person)} age={person.age_in(year, cast.reading)} streak={guest.manner()}/>
   </g>
 }
 

@@ -77,7 +77,7 @@ view Sitter(cast: Cast, person: Person, is_newcomer: Bool) {
         if not is_newcomer {
           <ellipse cx="6" rx="30" ry="5" fill="#33280f" opacity=".25"/>
         }
-        <Figure look={look_of(person)} age={person.age_in(year)} streak={manner}/>
+        <Figure look={look_of(person)} age={person.age_in(year, cast.reading)} streak={manner}/>
       </g>
     } else if not person.is_stranger {
       <g class="empty-shoes" data-person={person.name}><Shoes/></g>

@@ -48,7 +48,7 @@ table spot(part: Part) -> (Int, Int, F64) {
 
 pub view Snapshot(cast: Cast, anecdote: Anecdote) {
   players = anecdote.parts().map(part => cast.holder(part))
-  caption = listed(players.map(it => "{it.called} at {it.age_in(anecdote.year)}"))
+  caption = listed(players.map(it => "{it.called} at {it.age_in(anecdote.year, cast.reading)}"))
 
   <svg viewBox="0 0 300 200" role="img" aria-label={caption}>
     <Scenery anecdote={anecdote}/>
@@ -69,6 +69,10 @@ view Player(cast: Cast, part: Part) {
     transform="translate({x} {y}) scale({size})"
     opacity="{cast.presence(holder)}%"
   >
-    <Figure look={look_of(holder)} age={holder.age_in(part.anecdote.year)} streak={part.streak}/>
+    <Figure
+      look={look_of(holder)}
+      age={holder.age_in(part.anecdote.year, cast.reading)}
+      streak={part.streak}
+    />
   </g>
 }

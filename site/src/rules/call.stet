@@ -29,14 +29,14 @@ pub fn calls_about(part: Part) -> List<Call> {
 pub spec fn is_fair(cast: Cast, call: Call, asks: Int) -> Bool {
   stranger = cast.holder(call.part)
   taken = call.exchange else return cast.share(stranger) > asks
-  not cast.holder(taken).is_stranger and suits(stranger, taken) and every kept: Part {
+  not cast.holder(taken).is_stranger and suits(stranger, taken, cast.reading) and every kept: Part {
     if kept != call.part and cast.holder(kept) == stranger { kept.anecdote != taken.anecdote }
   }
 }
 
 // The part goes to its real sibling and the exchange to the stranger, and nothing else moves.
 pub spec fn moves_just(before: Cast, after: Cast, call: Call) -> Bool {
-  every part: Part {
+  after.reading == before.reading and every part: Part {
     after.holder(part)
       == if part == call.part {
         part.sibling

@@ -1,11 +1,12 @@
 // Who holds each part, and how much of each person the photograph shows as a result.
 import ./parts { Misfit, Part, misfit, suits }
-import ./people { Person }
+import ./people { Person, Reading }
 
-// There's one holder for each part, so a part can't be shared or left with nobody.
-pub type Cast { holders: List<Person> }
+// There's one holder for each part, so a part can't be shared or left with nobody. The reading
+// of Felix's year is kept here too, since it decides which parts he can hold.
+pub type Cast { holders: List<Person>, pub readonly reading: Reading = :as_1963 }
   claim @holders.size == Part.all.size
-  claim every part: Part { suits(@holders[Int(part)], part) }
+  claim every part: Part { suits(@holders[Int(part)], part, @reading) }
 
   // Nobody plays two parts in one anecdote.
   claim every part: Part {
@@ -24,6 +25,7 @@ pub type Cast { holders: List<Person> }
 // The stories as they really happened.
 pub fn Cast.new() -> Cast {
   claim every part: Part { result.holder(part) == part.sibling }
+  claim result.reading == :as_1963
 
   Cast { holders: Part.all.map(part => part.sibling) }
 }
@@ -53,20 +55,20 @@ pub fn Cast.obstacle(self, part: Part, person: Person) -> Obstacle? {
   }
 
   spec is_on_offer = person.is_stranger and not @holder(part).is_stranger
-  claim (result is none) == (is_on_offer and suits(person, part) and not is_in_anecdote)
+  claim (result is none) == (is_on_offer and suits(person, part, @reading) and not is_in_anecdote)
 
   // The reason that the player is given is true.
   claim match result {
     some(:not_a_stranger) => not person.is_stranger
     some(:kept_by(keeper)) => keeper == @holder(part) and keeper.is_stranger
-    some(:unsuited(reason)) => misfit(person, part) == some(reason)
+    some(:unsuited(reason)) => misfit(person, part, @reading) == some(reason)
     some(:already_in(other)) => other.anecdote == part.anecdote and @holder(other) == person
     none => true
   }
 
   if not person.is_stranger { return :not_a_stranger }
   if @holder(part).is_stranger { return :kept_by(@holder(part)) }
-  if misfit(person, part) is some(reason) { return :unsuited(reason) }
+  if misfit(person, part, @reading) is some(reason) { return :unsuited(reason) }
   played =
     Part.all.first_where(other => other.anecdote == part.anecdote and @holder(other) == person)
   played.map(other => Obstacle.already_in(other))
@@ -77,6 +79,7 @@ pub fn Cast.give(edit self, part: Part, stranger: Person) -> Bool {
   claim result == (old @obstacle(part, stranger) is none)
   claim if result { @holder(part) == stranger } else { identical(self, old self) }
   claim every other: Part { other == part or @holder(other) == (old self).holder(other) }
+  claim @reading == old @reading
 
   if @obstacle(part, stranger) is not none { return false }
   @holders[Int(part)] = stranger
@@ -87,6 +90,7 @@ pub fn Cast.give(edit self, part: Part, stranger: Person) -> Bool {
 pub fn Cast.restore(edit self, part: Part) {
   claim @holder(part) == part.sibling
   claim every other: Part { other == part or @holder(other) == (old self).holder(other) }
+  claim @reading == old @reading
 
   proof siblings_played_apart()
   @holders[Int(part)] = part.sibling
@@ -98,8 +102,11 @@ pub fn Cast.without(self, stranger: Person) -> Cast {
     result.holder(part) == if @holder(part) == stranger { part.sibling } else { @holder(part) }
   }
 
+  claim result.reading == @reading
+
   var cast = copy self
   for at, part in Part.all {
+    invariant cast.reading == @reading
     invariant every other: Part {
       is_restored = Int(other) < at and @holder(other) == stranger
       cast.holder(other) == if is_restored { other.sibling } else { @holder(other) }
@@ -109,6 +116,27 @@ pub fn Cast.without(self, stranger: Person) -> Cast {
   }
 
   cast
+}
+
+// Whether the part's holder would still be of an age for it, if Felix's year were read this way.
+pub fn Cast.would_keep(self, part: Part, reading: Reading) -> Bool {
+  claim result == suits(@holder(part), part, reading)
+
+  misfit(@holder(part), part, reading) is none
+}
+
+// A part that no longer suits Felix goes back to its sibling, and no other part moves.
+pub fn Cast.read_year(edit self, reading: Reading) {
+  claim @reading == reading
+  claim every part: Part {
+    holder = (old self).holder(part)
+    is_lost = holder == :felix and not suits(:felix, part, reading)
+    @holder(part) == if is_lost { part.sibling } else { holder }
+  }
+
+  @holders =
+    Part.all.map(part => if @would_keep(part, reading) { @holder(part) } else { part.sibling })
+  @reading = reading
 }
 
 // How solid someone looks, in percent. Even one part keeps a person plain to see.
@@ -158,7 +186,11 @@ proof fn Cast.never_gains(self, sibling: Person, parts: [Part]) {
 
 // A part can always go back, since its sibling has no other part in that anecdote.
 proof fn siblings_played_apart() {
-  claim every part: Part { not part.sibling.is_stranger and suits(part.sibling, part) }
+  claim every part: Part { not part.sibling.is_stranger }
+  claim every part: Part {
+    every reading: Reading { suits(part.sibling, part, reading) }
+  }
+
   claim every part: Part {
     every other: Part {
       if part != other and part.anecdote == other.anecdote { part.sibling != other.sibling }
@@ -207,6 +239,7 @@ pub proof fn same_share(one: Cast, other: Cast, person: Person) {
 
 pub proof fn same_holders(one: Cast, other: Cast) {
   require every part: Part { one.holder(part) == other.holder(part) }
+  require one.reading == other.reading
   claim one == other
 }
 
@@ -214,6 +247,7 @@ pub proof fn same_holders(one: Cast, other: Cast) {
 pub proof fn can_give_again(cast: Cast, saved: Cast, part: Part) {
   spec stranger = saved.holder(part)
 
+  require cast.reading == saved.reading
   require stranger.is_stranger
     and (cast.holder(part) == stranger or cast.holder(part) == part.sibling)
   require every other: Part {

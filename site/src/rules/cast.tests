@@ -43,3 +43,15 @@ test "no part is lost or counted twice" (gifts: List<(Part, Person)>) {
   for (part, person) in gifts { _ = cast.give(part, person) }
   expect cast.remaining().sum(person => cast.share(person)) == 36
 }
+
+test "another reading takes from Felix just the parts that no longer suit him" {
+  var cast = Cast()
+  expect cast.give(:drove, :felix) and cast.give(:cooked, :felix) and cast.give(:bowled, :gus)
+  cast.read_year(:as_1968)
+  expect cast.parts_of(:felix) == [Part.cooked] and cast.holder(:drove) == :ruth
+  expect cast.obstacle(:drove, :felix) == some(:unsuited(:too_young(12)))
+  expect cast.give(:sang, :felix)
+  cast.read_year(:as_1963)
+  expect cast.parts_of(:felix) == [Part.cooked] and cast.holder(:sang) == :kit
+  expect cast.parts_of(:gus) == [Part.bowled]
+}

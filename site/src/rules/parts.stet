@@ -1,6 +1,6 @@
 // The dozen anecdotes, the three parts in each, and who could have played them.
 import json { Json }
-import ./people { Person }
+import ./people { Person, Reading }
 
 pub table Anecdote | year: Int | title: Str {
   greenhouse       | 1971      | "The Greenhouse"
@@ -75,10 +75,10 @@ pub Part is Json
 pub fn Anecdote.parts(self) -> List<Part> { Part.all.filter(part => part.anecdote == self) }
 
 // The brief's rule: the person was alive that year, and of an age for the part.
-pub spec fn suits(person: Person, part: Part) -> Bool {
+pub spec fn suits(person: Person, part: Part, reading: Reading) -> Bool {
   year = part.anecdote.year
-  is_alive = person.born <= year and year <= (person.died else year)
-  is_alive and part.youngest <= year - person.born <= part.oldest
+  is_alive = person.born(reading) <= year and year <= (person.died else year)
+  is_alive and part.youngest <= year - person.born(reading) <= part.oldest
 }
 
 // What the stories themselves ask of someone's age, worked out apart from the table above.
@@ -112,21 +112,21 @@ pub proof fn ages_are_believable(part: Part, age: Int) {
 pub type Misfit = unborn | dead(since: Int) | too_young(age: Int) | too_old(age: Int)
 
 // Says why a person can't have played a part, or none if they can.
-pub fn misfit(person: Person, part: Part) -> Misfit? {
-  claim (result is none) == suits(person, part)
+pub fn misfit(person: Person, part: Part, reading: Reading) -> Misfit? {
+  claim (result is none) == suits(person, part, reading)
 
   // The reason that the player is given is true.
   spec then = part.anecdote.year
   claim match result {
-    some(:unborn) => then < person.born
+    some(:unborn) => then < person.born(reading)
     some(:dead(since)) => person.died == some(since) and since < then
-    some(:too_young(years)) => years == then - person.born and 0 <= years < part.youngest
-    some(:too_old(years)) => years == then - person.born and years > part.oldest
+    some(:too_young(years)) => years == then - person.born(reading) and 0 <= years < part.youngest
+    some(:too_old(years)) => years == then - person.born(reading) and years > part.oldest
     none => true
   }
 
   year = part.anecdote.year
-  age = person.age_in(year)
+  age = person.age_in(year, reading)
   if age < 0 { return :unborn }
   if person.died is some(died) and died < year { return :dead(died) }
   if age < part.youngest { return :too_young(age) }

@@ -12,32 +12,33 @@ test "each sibling really played nine parts, of which four were burdens" {
     played = Part.all.filter(part => part.sibling == sibling)
     expect played.size == 9
     expect played.count(part => part.streak.is_burden) == 4
-    expect played.all(part => misfit(sibling, part) is none)
+    expect played.all(part => misfit(sibling, part, :as_1963) is none)
   }
 }
 
 test "a misfit says what's wrong" {
-  expect misfit(:nell, :broke_window) == some(:unborn)
-  expect misfit(:iris, :cooked) == some(:dead(1989))
-  expect misfit(:vera, :drove) == some(:too_young(15))
-  expect misfit(:felix, :baby) == some(:too_old(10))
+  expect misfit(:nell, :broke_window, :as_1963) == some(:unborn)
+  expect misfit(:iris, :cooked, :as_1963) == some(:dead(1989))
+  expect misfit(:vera, :drove, :as_1963) == some(:too_young(15))
+  expect misfit(:felix, :baby, :as_1963) == some(:too_old(10))
 }
 
 test "both ends of a range of ages are allowed" {
-  expect misfit(:felix, :drove) is none
-  expect misfit(:nell, :baby) is none
-  expect misfit(:otto, :baby) is none
+  expect misfit(:felix, :drove, :as_1963) is none
+  expect misfit(:nell, :baby, :as_1963) is none
+  expect misfit(:otto, :baby, :as_1963) is none
 }
 
 test "there's a stranger for every part" (part: Part) {
-  expect Person.all.any(person => person.is_stranger and misfit(person, part) is none)
+  expect Person.all.any(person => person.is_stranger and misfit(person, part, :as_1963) is none)
 }
 
-// Everyone who can ever hold a part, with their age that year.
+// Everyone who can ever hold a part, with their age that year, if Felix was born in 1963.
 fn candidates(part: Part) -> Text {
-  strangers = Person.all.filter(person => person.is_stranger and misfit(person, part) is none)
+  strangers =
+    Person.all.filter(person => person.is_stranger and misfit(person, part, :as_1963) is none)
   people = [part.sibling] + strangers
-  people.map(person => "{person.called} {person.age_in(part.anecdote.year)}").join(", ")
+  people.map(person => "{person.called} {person.age_in(part.anecdote.year, :as_1963)}").join(", ")
 }
 
 // A saved week loses any gift that's no longer allowed, so think before taking a name from here.
@@ -78,4 +79,16 @@ test candidates {
   :read_notebook  => "Danny 35, Felix 36, Nell 26, Gus 42, Otto 28, Vera 34"
   :took_boat      => "Ruth 38, Felix 36, Nell 26, Gus 42, Otto 28, Vera 34"
   :kept_spoonful  => "Josie 32, Felix 36, Nell 26, Gus 42, Otto 28, Vera 34"
+}
+
+test "the Felix of 1968 suits these parts, at these ages" {
+  suited = Part.all.filter(part => misfit(:felix, part, :as_1968) is none)
+  expect suited.map(part => (part, Person.felix.age_in(part.anecdote.year, :as_1968))) == [
+    (Part.not_picked, 3), (:said_word, 5), (:saved_fish, 8), (:left_gate, 10), (:nursed_lamb, 10),
+    (:sang, 12), (:left_behind, 12), (:built_rocket, 13), (:lit_fuse, 13), (:commentated, 13),
+    (:ran_for_help, 16), (:crossed_ice, 16), (:wrote_letter, 16), (:found_comet, 18),
+    (:not_woken, 18), (:gave_speech, 20), (:danced, 20), (:cooked, 24), (:walked_out, 24),
+    (:wore_cosy, 24), (:signed_forms, 28), (:shaved_dad, 28), (:read_notebook, 31),
+    (:took_boat, 31), (:kept_spoonful, 31),
+  ]
 }

@@ -40,7 +40,7 @@ pub fn seating(cast: Cast) -> List<Seat> {
   claim result.has(:mum)
   claim result.has(:you) == (ending_of(cast) == :room_for_all)
 
-  eldest_first = Person.all.sorted_by(it => it.born)
+  eldest_first = Person.all.sorted_by(it => it.born(cast.reading))
   var seats = eldest_first.filter_map(person => seat_of(cast, person))
 
   // Each child's place is laid before Mum and you squeeze in, and no other is.

@@ -1,6 +1,7 @@
 import random
 import ./ending { Ending }
 import ./parts { misfit }
+import ./people { Reading }
 import ./plays { play_at_random, play_to }
 
 fn monday_with(gifts: [Part]) -> Week {
@@ -66,8 +67,8 @@ test "six answers lead to the reunion" {
   expect week.hour == :reunion and week.turned_away().size == 6
 }
 
-test "every stranger suits enough anecdotes to be welcomed" (day: Day) {
-  suited = Part.all.filter(part => misfit(day.stranger, part) is none)
+test "every stranger suits enough anecdotes to be welcomed" (day: Day, reading: Reading) {
+  suited = Part.all.filter(part => misfit(day.stranger, part, reading) is none)
   expect Set.of(suited.map(part => part.anecdote)).size > day.asks
 }
 

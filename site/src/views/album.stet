@@ -61,7 +61,7 @@ view Story(anecdote: Anecdote) {
 
 view Passage(part: Part) {
   holder = game.cast.holder(part)
-  text = telling(part, holder)
+  text = telling(part, holder, game.reading)
   (before, after) = text.cut_text(holder.called)
 
   <div class="passage" id="part-{part.name}" class.retold={holder.is_stranger}>

@@ -31,7 +31,7 @@ view Card(character: Character) {
       <Cameo character={character}/>
       <div>
         <p class="eyebrow">
-          "Born {person.born} · {character.parts.size.with_noun("part", "parts")}"
+          "Born {person.born(game.reading)} · {character.parts.size.with_noun("part", "parts")}"
         </p>
         <h3><Name person={person}/> ", {epithet(character.manner())}"</h3>
         <p class="sketch">{sketch(character)}</p>

@@ -36,11 +36,8 @@ view Prologue() {
 
 view Morning(day: Day) {
   stranger = day.stranger
-  years = if stranger.died is some(died) {
-    "{stranger.born}–{died}"
-  } else {
-    "born {stranger.born}"
-  }
+  born = stranger.born(game.reading)
+  years = if stranger.died is some(died) { "{born}–{died}" } else { "born {born}" }
 
   <p class="eyebrow">"{day.called} morning"</p>
   <h2>{headline(day)}</h2>
@@ -67,7 +64,9 @@ view Evening(day: Day) {
       "back."
     </p>
   }
-  if forecast(game.week) is some(tomorrow) { <p class="forecast">{foretelling(tomorrow)}</p> }
+  if forecast(game.week) is some(tomorrow) {
+    <p class="forecast">{foretelling(tomorrow, game.reading)}</p>
+  }
   <footer>
     <BedButton/>
     <button on.click={game.play(:reconsider, event)}>"Think again"</button>

@@ -1,13 +1,13 @@
 // The album's words. Each part has two tellings: the true one, and the one that takes its place
 // when a stranger has the part.
 import ../rules/parts { Anecdote, Part }
-import ../rules/people { Person }
+import ../rules/people { Person, Reading }
 import ./voice { fit }
 
 // A part as the family tells it, when this person holds it.
-pub fn telling(part: Part, holder: Person) -> Text {
+pub fn telling(part: Part, holder: Person, reading: Reading) -> Text {
   script = if holder.is_stranger { retold(part) } else { told(part) }
-  fit(script, holder).replace("[age]", "{holder.age_in(part.anecdote.year)}")
+  fit(script, holder).replace("[age]", "{holder.age_in(part.anecdote.year, reading)}")
 }
 
 pub table role(part: Part) -> Str {

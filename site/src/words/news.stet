@@ -2,7 +2,7 @@
 import ../rules/call { Call }
 import ../rules/cast { Cast, Obstacle }
 import ../rules/character { character_of }
-import ../rules/people { Person, siblings }
+import ../rules/people { Person, Reading, siblings }
 import ../rules/room { Forecast }
 import ./manners { epithet }
 
@@ -37,7 +37,7 @@ pub fn news(cast: Cast, stranger: Person) -> List<News> {
 // What a call has made of each sibling whose part it moved, eldest first, and of the stranger.
 pub fn call_news(call: Call, before: Cast, after: Cast) -> List<News> {
   concerned = siblings.filter(it => it == call.part.sibling or call.exchange?.sibling == some(it))
-  people = concerned.sorted_by(it => it.born) + [before.holder(call.part)]
+  people = concerned.sorted_by(it => it.born(after.reading)) + [before.holder(call.part)]
   people.map(person => change(before, after, person))
 }
 
@@ -52,7 +52,7 @@ fn change(before: Cast, after: Cast, person: Person, suffix: Str = "") -> News {
   News { person, text: "{verb} {epithet(now.manner())}, with {share}{suffix}" }
 }
 
-pub fn foretelling(forecast: Forecast) -> Text {
+pub fn foretelling(forecast: Forecast, reading: Reading) -> Text {
   day = forecast.day
   stories = if forecast.room == 0 {
     "no story"
@@ -60,6 +60,6 @@ pub fn foretelling(forecast: Forecast) -> Text {
     forecast.room.with_noun("story", "stories")
   }
 
-  "Somebody born in {day.stranger.born} is coming tomorrow, and needs {day.asks} parts. "
+  "Somebody born in {day.stranger.born(reading)} is coming tomorrow, and needs {day.asks} parts. "
     + "There is room in {stories}."
 }

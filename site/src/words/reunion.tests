@@ -1,5 +1,6 @@
 import ../rules/character { character_of, family }
 import ../rules/parts { misfit }
+import ../rules/people { Reading }
 import ../rules/plays { play_at_random, play_to }
 
 test "a guest does what their own parts lead them to, and nothing else" (seed: u32) {
@@ -33,8 +34,9 @@ const ways = ["cycled", "the van", "train", "parked", "way of getting home"]
 const hours = ["at five", "at six", "at seven", "since five"]
 
 test "no stranger's entrance settles what a scene of theirs may say otherwise" {
+  reading = each(Reading.as_1963, :as_1968)
   for part in Part.all {
-    for person in Person.all.filter(it => it.is_stranger and misfit(it, part) is none) {
+    for person in Person.all.filter(it => it.is_stranger and misfit(it, part, reading) is none) {
       text = "{entrance(person)} {scene(part)}"
       expect ways.count(way => text.contains(way)) <= 1
       expect hours.count(hour => text.contains(hour)) <= 1
