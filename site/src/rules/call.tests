@@ -1,4 +1,5 @@
 import ../model { held_by, possible_calls }
+import ./people { Reading }
 import ./plays { play_at_random, play_night }
 import ./week { Day, Hour, Week }
 
@@ -53,14 +54,15 @@ test "there's one call a night, and going to bed makes it final" {
 }
 
 test "the calls on offer are those that the rules describe" (seed: u32, hour: Hour) {
-  week = play_at_random(seed, hour)
+  week = play_at_random(seed, hour, reading: each(Reading.as_1963, :as_1968))
   for part in Part.all { expect week.calls_for(part) == possible_calls(week, part) }
   expect week.can_call() == Part.all.any(part => not possible_calls(week, part).is_empty())
 }
 
 test "any call moves just what was chosen, and can be undone" (seed: u32, day: Day, part: Part) {
-  morning = play_at_random(seed, :morning(day))
-  night = play_at_random(seed, :evening(day))
+  reading = each(Reading.as_1963, :as_1968)
+  morning = play_at_random(seed, :morning(day), reading: reading)
+  night = play_at_random(seed, :evening(day), reading: reading)
   stranger = night.cast.holder(part)
   for call in possible_calls(night, part) {
     var week = rung(night, call)

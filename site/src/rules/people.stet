@@ -27,6 +27,8 @@ pub table Reading | year: Int {
   as_1968         | 1968
 }
 
+pub Reading is Json
+
 // There's no year of birth without a reading, so nothing can go by Felix's other year by mistake.
 pub fn Person.born(self, reading: Reading) -> Int {
   match self {

@@ -2,7 +2,7 @@
 import random
 import ./ending { Ending }
 import ./parts { Part }
-import ./people { Person }
+import ./people { Person, Reading }
 import ./week { Day, Hour, Week }
 
 // The parts to give on a day. With none, that day's stranger is turned away.
@@ -121,10 +121,11 @@ pub fn play_welcoming(chosen: Day) -> Week {
 
 // Plays to a day's night. Each morning's stranger gets the next list of parts, and is turned away
 // if it's empty or there isn't one.
-pub fn play_night(night: Day, given: [List<Part>]) -> Week {
+pub fn play_night(night: Day, given: [List<Part>], reading: Reading = :as_1963) -> Week {
   var week = Week()
   for at in 0..=Int(night) {
     week.sleep()
+    if at == 0 { week.read_year(reading) }
     parts = given.get(at) else []
     for part in parts { week.give(part) }
     expect week.cast.share(Day.all[at].stranger) == parts.size
@@ -137,11 +138,17 @@ pub fn play_night(night: Day, given: [List<Part>]) -> Week {
 
 // Plays until an hour, giving each stranger up to a dozen parts at random. If `calls` is true, each
 // night also has a random call, where one can be made.
-pub fn play_at_random(seed: u32, until: Hour, calls: Bool = false) -> Week {
+pub fn play_at_random(
+  seed: u32,
+  until: Hour,
+  calls: Bool = false,
+  reading: Reading = :as_1963,
+) -> Week {
   var week = Week(), dice = random.new(seed), parts: List<Part> = Part.all
   for day in Day.all {
     if week.hour == until { return week }
     week.sleep()
+    if day == :monday { week.read_year(reading) }
     dice.shuffle(edit parts)
     give_up_to(edit week, day, parts, dice.below(13))
     if week.hour == until { return week }

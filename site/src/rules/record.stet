@@ -4,7 +4,7 @@ import json { Json }
 import ./call { Call }
 import ./cast { Cast, can_give_again, changes_only, same_holders, same_share }
 import ./parts { Part }
-import ./people { Person }
+import ./people { Person, Reading }
 import ./week { Day, Hour, Week, after_move }
 
 data Gift { part: Part, to: Person }
@@ -12,6 +12,7 @@ Gift is Json
 
 pub type Record {
   hour: Hour = :prologue,
+  reading: Reading = :as_1963,
 
   // What the strangers hold before tonight's call. Earlier calls are final, so they're part of
   // this.
@@ -31,10 +32,11 @@ spec fn lists_parts(gifts: [Gift], cast: Cast, stranger: Person) -> Bool {
   }
 }
 
-// This week has had no call tonight, and the record has its hour, the parts that its strangers
-// hold, and tonight's refused offer.
+// This week has had no call tonight, and the record has its hour, Felix's year, the parts that its
+// strangers hold, and tonight's refused offer.
 spec fn is_record_of(record: Record, week: Week) -> Bool {
-  week.made is none and record.hour == week.hour and every day: Day {
+  is_same_time = record.hour == week.hour and record.reading == week.cast.reading
+  week.made is none and is_same_time and every day: Day {
     lists_parts(record.gifts, week.cast, day.stranger)
       and if week.hour == :evening(day) and week.refused is some(offered) {
         lists_parts(record.offer, offered, day.stranger)
@@ -48,6 +50,7 @@ pub fn record_of(week: Week) -> Record {
 
   var record = Record {
     hour: week.hour,
+    reading: week.cast.reading,
     gifts: gifts_in(week.before_call()),
     call: week.made?.call,
   }
@@ -123,6 +126,9 @@ fn Record.replay_days(self) -> Week {
 
     if not @hour.has_met(day) { break }
     week.sleep()
+
+    // The year comes before Felix's gifts, since it decides which of them suit him.
+    if day == :monday { week.read_year(@reading) }
     if not @hour.has_answered(day) {
       replay_gifts(@gifts, edit week, day)
       break

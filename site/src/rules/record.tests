@@ -49,7 +49,7 @@ test "gifts that are too few for a welcome aren't taken for an offer" {
 }
 
 test "a week with a call each night reads back as it was" (seed: u32, hour: Hour) {
-  week = play_at_random(seed, hour, calls: true)
+  week = play_at_random(seed, hour, calls: true, reading: each(Reading.as_1963, :as_1968))
   expect json.decode<Record>(json.encode(record_of(week))).replay() == week
 }
 
@@ -76,4 +76,11 @@ test "a call that's edited in is made whole or not at all" (seed: u32, hour: Hou
       expect edited == week
     }
   }
+}
+
+test "a year that's edited by hand drops the gifts that no longer suit Felix" {
+  gifts = to(:felix, [:drove, :sang, :cooked])
+  week = Record { hour: :morning(:monday), reading: :as_1968, gifts }.replay()
+  expect week.cast.parts_of(:felix) == [Part.sang, :cooked]
+  expect Record { reading: :as_1968 }.replay() == Week()
 }

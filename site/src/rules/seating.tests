@@ -1,4 +1,5 @@
 import ./ending { Ending }
+import ./people { Reading }
 import ./plays { play_at_random, play_to }
 
 fn place_cards(ending: Ending) -> Text {
@@ -20,9 +21,15 @@ test place_cards {
 }
 
 test "however many come, each has one seat, and the eldest sits first" {
+  reading = each(Reading.as_1963, :as_1968)
+  eldest_first: List<Person> = match reading {
+    :as_1963 => [:gus, :ruth, :felix, :danny, :vera, :iris, :josie, :otto, :kit, :nell]
+    :as_1968 => [:gus, :ruth, :danny, :vera, :iris, :josie, :felix, :otto, :kit, :nell]
+  }
+
   var sizes = Set<Int>()
   for seed in 0..400 {
-    cast = play_at_random(u32(seed), :reunion).cast
+    cast = play_at_random(u32(seed), :reunion, reading: reading).cast
     seats = seating(cast)
     seated = seats.filter_map(seat => match seat {
       :guest(character) => some(character.person)
@@ -30,9 +37,6 @@ test "however many come, each has one seat, and the eldest sits first" {
       :mum | :you => none
     })
 
-    eldest_first: List<Person> = [
-      :gus, :ruth, :felix, :danny, :vera, :iris, :josie, :otto, :kit, :nell,
-    ]
     expect seated == eldest_first.filter(person => not person.is_stranger or cast.share(person) > 0)
     expect seats.count(seat => seat == :mum) == 1 and seats.count(seat => seat == :you) <= 1
     sizes.add(seated.size)

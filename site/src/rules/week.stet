@@ -5,8 +5,8 @@ import ./call {
   Call, after_call, calls_about, comes_before, is_fair, moves_just, shares_after_call,
 }
 import ./cast { Cast, changes_only, other_shares_stay }
-import ./parts { Part }
-import ./people { Person }
+import ./parts { Part, suits }
+import ./people { Person, Reading }
 
 // `asks` is the fewest parts that the day's stranger can live on.
 pub table Day | called: Str | stranger: Person | asks: Int {
@@ -100,8 +100,16 @@ pub type Week {
     }
   }
 
+  // Felix has one year of birth at a time, and every week begins with 1963.
+  claim if @refused is some(offered) { offered.reading == @cast.reading }
+  claim if @made is some(made) { made.before.reading == @cast.reading }
+  claim if @hour == :prologue { @cast.reading == :as_1963 }
+
   // Once you sleep on it, it's for good, whatever moves are added later.
   claim every method { keeps_what_is_slept_on(old self, self) }
+  claim every method {
+    if is_slept_on(old @hour, :monday) { @cast.reading == old @cast.reading }
+  }
 
 // No day that's been slept on comes round again, and its answer stands. Apart from tonight's call,
 // which going to bed makes final, its stranger neither loses a part nor gains one.
@@ -124,7 +132,7 @@ spec fn has_same_parts(before: Cast, after: Cast, person: Person) -> Bool {
 }
 
 pub fn Week.new() -> Week {
-  claim result.hour == :prologue
+  claim result.hour == :prologue and result.cast.reading == :as_1963
   claim every part: Part { result.cast.holder(part) == part.sibling }
 
   Week {}
@@ -170,6 +178,20 @@ pub fn Week.take_back(edit self, part: Part) {
   day = @asking() else return
   if @cast.holder(part) == day.stranger { @cast.restore(part) }
   proof other_shares_stay(old @cast, @cast, day.stranger)
+}
+
+// Felix's year can be read either way until you've answered him.
+pub fn Week.read_year(edit self, reading: Reading) {
+  claim @hour == old @hour
+  claim if @hour == :morning(:monday) {
+    @cast.reading == reading and changes_only(old @cast, @cast, :felix)
+  } else {
+    identical(self, old self)
+  }
+
+  if @hour != :morning(:monday) { return }
+  @cast.read_year(reading)
+  proof other_shares_stay(old @cast, @cast, :felix)
 }
 
 pub fn Week.can_welcome(self) -> Bool {
@@ -317,6 +339,7 @@ pub fn Week.sleep(edit self) {
 pub type Move =
   | give(Part)
   | take_back(Part)
+  | read_year(Reading)
   | welcome
   | turn_away
   | reconsider
@@ -356,6 +379,18 @@ pub fn Week.play(edit self, move: Move) {
     }
   }
 
+  // Felix's year changes only by reading it on Monday morning, which always works. He then keeps
+  // just those of his parts that still suit him, and no other part moves.
+  claim if move is :read_year(reading) and old @hour == :morning(:monday) {
+    @cast.reading == reading and every part: Part {
+      holder = (old @cast).holder(part)
+      is_lost = holder == :felix and not suits(:felix, part, reading)
+      @cast.holder(part) == if is_lost { part.sibling } else { holder }
+    }
+  } else {
+    @cast.reading == old @cast.reading and (move is not :read_year(_) or self == old self)
+  }
+
   // Only sleep makes an answer final, and only one day's at a time.
   claim every day: Day {
     is_tonight = move == :sleep and old @hour == :evening(day)
@@ -373,6 +408,7 @@ pub fn Week.play(edit self, move: Move) {
         @cast.holder(part) == stranger
       }
       :take_back(part) => @cast.holder(part) != stranger
+      :read_year(_) => @hour == old @hour and (day == :monday or self == old self)
       :welcome =>
         identical(@cast, old @cast) and (@hour == :evening(day)) == (old self).can_welcome()
       :turn_away => @hour == :evening(day) and @cast.share(stranger) == 0
@@ -393,6 +429,7 @@ pub fn Week.play(edit self, move: Move) {
   match move {
     :give(part) => @give(part)
     :take_back(part) => @take_back(part)
+    :read_year(reading) => @read_year(reading)
     :welcome => @welcome()
     :turn_away => @turn_away()
     :reconsider => @reconsider()

@@ -1,7 +1,6 @@
 import random
 import ./ending { Ending }
 import ./parts { misfit }
-import ./people { Reading }
 import ./plays { play_at_random, play_to }
 
 fn monday_with(gifts: [Part]) -> Week {
@@ -47,7 +46,7 @@ test "an answer can be changed that evening, but not the next day" {
 }
 
 test "either answer, thought better of, leaves the morning as it was" (seed: u32, day: Day) {
-  morning = play_at_random(seed, :morning(day))
+  morning = play_at_random(seed, :morning(day), reading: each(Reading.as_1963, :as_1968))
   var week = copy morning
   for answer in [Move.turn_away, :welcome, :turn_away] {
     week.play(answer)
@@ -82,6 +81,33 @@ test "nothing changes at the reunion" (ending: Ending, moves: List<Move>) {
 
 test "the strangers ask for 3 to 8 parts" {
   expect Day.all.map(day => day.asks) == [3, 4, 5, 6, 7, 8]
+}
+
+test "Felix can't be welcomed on the strength of parts that another year took from him" {
+  var week = monday_with([:drove, :cooked, :lit_fuse])
+  week.read_year(:as_1968)
+  week.welcome()
+  expect week.hour == :morning(:monday) and week.cast.parts_of(:felix) == [Part.lit_fuse, :cooked]
+}
+
+test "the year can be read on Monday morning, and at no other hour" (seed: u32, hour: Hour) {
+  before = play_at_random(seed, hour, calls: true, reading: :as_1968)
+  var week = copy before
+  week.play(:read_year(:as_1963))
+  if hour == :morning(:monday) {
+    expect week.cast.reading == :as_1963
+  } else {
+    expect week == before
+  }
+}
+
+test "once Monday is slept on, no moves change Felix's year" (seed: u32, moves: List<Move>) {
+  reading = each(Reading.as_1963, :as_1968)
+  var week = play_at_random(seed, :morning(:tuesday), reading: reading)
+  for move in moves {
+    week.play(move)
+    expect week.cast.reading == reading
+  }
 }
 
 // Plays 300 moves at random, many of them at the wrong hour, and sums up the week after each one.
