@@ -138,7 +138,7 @@ How the pictures look, and whether the writing suits each ending, have only been
 - A choice is marked as a sibling's last when it's the only part that they hold now, even if the
   part that you're asking for would go to them.
 - If Felix is trying on a part that doesn't suit the year that you turn to, it goes back to its
-  sibling, since nobody may hold a part at the wrong age. The diary warns of that beforehand. He
+  sibling, since nobody may hold a part at the wrong age. The diary says that it will. He
   keeps the rest, and reading the first year again doesn't give him back what he lost.
 - A save with no year opens with 1963, and so does one that's edited to have 1968 before Monday.
 - A save with any value that can't be read is set aside whole, endings and all. A field whose name

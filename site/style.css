@@ -60,6 +60,10 @@ h1, h2, h3 { font-weight: 400; letter-spacing: 0; }
 
 .mantel > .print { justify-self: center; width: min(100%, max(20rem, (100dvh - var(--diary-room, 23rem)) * 1.45)); }
 .mantel:has(.telephone, .call) { --diary-room: 33rem; }
+
+/* Monday's diary has a button, which has to stay clear of the bar when it has the focus. */
+.mantel:has(.smudge) { --diary-room: 28rem; scroll-padding-bottom: 7rem; }
+
 .sheaf { display: grid; grid-template-columns: minmax(0, 1fr); gap: 1.25rem; }
 
 .paper {

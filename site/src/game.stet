@@ -25,7 +25,7 @@ pub fn play(move: Move, click: PointerEvent) {
   seen = copy @week
   is_played = @progress.change(it => it.play(move, seen))
   match move {
-    :give(_) | :take_back(_) if is_played => {}
+    :give(_) | :take_back(_) | :read_year(_) if is_played => {}
     :ring(_) if is_played => turn_to_call()
     else => turn_to_diary()
   }

@@ -57,6 +57,7 @@ test "a press in an out-of-date tab changes nothing, and brings the tab up to da
   (shown, button) = each(
     (Hour.prologue, ".diary .primary"),
     (Hour.morning(:monday), "#part-drove button"),
+    (Hour.morning(:monday), ".diary button"),
     (Hour.morning(:monday), ".choices button:first-child"),
     (Hour.morning(:monday), ".choices .primary"),
     (Hour.evening(:monday), ".diary .primary"),

@@ -118,13 +118,6 @@ pub fn Cast.without(self, stranger: Person) -> Cast {
   cast
 }
 
-// Whether the part's holder would still be of an age for it, if Felix's year were read this way.
-pub fn Cast.would_keep(self, part: Part, reading: Reading) -> Bool {
-  claim result == suits(@holder(part), part, reading)
-
-  misfit(@holder(part), part, reading) is none
-}
-
 // A part that no longer suits Felix goes back to its sibling, and no other part moves.
 pub fn Cast.read_year(edit self, reading: Reading) {
   claim @reading == reading
@@ -134,8 +127,9 @@ pub fn Cast.read_year(edit self, reading: Reading) {
     @holder(part) == if is_lost { part.sibling } else { holder }
   }
 
-  @holders =
-    Part.all.map(part => if @would_keep(part, reading) { @holder(part) } else { part.sibling })
+  @holders = Part.all.map(part => {
+    if misfit(@holder(part), part, reading) is none { @holder(part) } else { part.sibling }
+  })
   @reading = reading
 }
 

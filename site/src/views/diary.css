@@ -10,6 +10,17 @@ blockquote {
 }
 
 cite { color: var(--ink); font-style: normal; white-space: nowrap; }
+
+/* A thumbprint over the year's last figure, which can still be read through it. */
+.smudged::after {
+  content: "";
+  display: inline-block;
+  width: 1em;
+  height: 1em;
+  margin: 0 0 -.15em -.7em;
+  background: radial-gradient(closest-side, #30261f70, transparent);
+}
+
 footer { display: flex; flex-wrap: wrap; align-items: center; gap: .6rem; margin-top: .25rem; }
 footer, small { font-family: var(--font-sans); }
 small { color: var(--faint-ink); font-size: .8rem; }

@@ -1,6 +1,6 @@
 // Your diary, which says where the week has got to.
 import ../game
-import ../rules/people { Person }
+import ../rules/people { Person, Reading }
 import ../rules/room { forecast }
 import ../rules/week { Day, MadeCall }
 import ../words/news { News, call_news, foretelling, news }
@@ -41,8 +41,25 @@ view Morning(day: Day) {
 
   <p class="eyebrow">"{day.called} morning"</p>
   <h2>{headline(day)}</h2>
-  <p>{arrival(day)}</p>
-  <blockquote>{plea(day)} " " <cite>"— " <Name person={stranger}/> ", {years}"</cite></blockquote>
+  <p>{arrival(day, game.reading)}</p>
+  <blockquote>
+    {plea(day, game.reading)} " "
+    <cite class.smudged={day == :monday}>"— " <Name person={stranger}/> ", {years}"</cite>
+  </blockquote>
+  if day == :monday { <Smudge/> }
+}
+
+// Both readings share one button, so that it keeps the focus.
+view Smudge() {
+  other = if game.reading == :as_1963 { Reading.as_1968 } else { :as_1963 }
+
+  <p class="smudge">"The last figure is smudged. It could be 1963 or 1968."</p>
+  <footer>
+    <button class="small" on.click={game.play(:read_year(other), event)}>
+      "Read it as {other.year}"
+    </button>
+    <small>"Any part that no longer suits him goes back."</small>
+  </footer>
 }
 
 view Evening(day: Day) {

@@ -2,7 +2,7 @@ import test_tabs { BrowserTab, css, open_tab }
 import ../model { held_by, with_all_offered }
 import ../rules/call { Call }
 import ../rules/plays { play_at_random, play_night }
-import ../steps { open_monday, open_week, press_parts, turn_away }
+import ../steps { expect_in_plain_view, open_monday, open_week, press_parts, turn_away }
 
 with test_tabs
 
@@ -134,4 +134,42 @@ test "Go to bed works from the keyboard, whose presses have no count" {
   tab = open_tab("/")
   tab.press_in("Go to bed", "enter")
   expect tab.is_visible("Monday morning")
+}
+
+test "only Monday morning's year is in doubt" {
+  tab = open_tab("/")
+  var doubts = tab.texts(css(".smudge"))
+  for _ in Day.all {
+    tab.click("Go to bed")
+    doubts += tab.texts(css(".smudge"))
+    tab.click(css(".choices button:first-child"))
+    doubts += tab.texts(css(".smudge"))
+  }
+
+  expect doubts == ["The last figure is smudged. It could be 1963 or 1968."]
+}
+
+test "the year's button can be pressed again and again, and stays in view with the focus" {
+  set_time_limit(120s)
+  (width, height) = each((320, 568), (667, 375), (1024, 600), (1280, 800))
+  tab = open_monday()
+  tab.resize(width, height)
+  tab.press("tab")
+  for year in [1968, 1963, 1968, 1963] {
+    expect tab.is_focused("Read it as {year}")
+    expect_in_plain_view(tab, ":focus", height)
+    tab.press(if year == 1968 { "enter" } else { "space" })
+    expect tab.texts(css("cite")) == ["— Felix, born {year}"]
+  }
+}
+
+test "a part that doesn't suit the other year goes back, and stays back" {
+  tab = open_monday()
+  press_parts(tab, [:drove, :lit_fuse, :cooked])
+  tab.click("Read it as 1968")
+  expect tab.has_text(css("#part-drove"), "So Ruth drove, at 19")
+  expect tab.texts(css(".tally")) == ["Felix needs 1 more"] and tab.is_disabled("Welcome Felix")
+  press_parts(tab, [:sang])
+  tab.click("Read it as 1963")
+  expect tab.texts(css(".retold .role")) == ["the one who lit the fuse", "the one who cooked"]
 }

@@ -18,6 +18,11 @@ pub view Help(on.close) {
         "A part has to suit their age that year, and they can have only one in each story. "
         "In the row of years, gold dots are parts that they could take, and blue ones have been given away."
       </p>
+      <p>
+        "Felix’s year is smudged. On Monday morning you can read it as 1963 or 1968, as often as you "
+        "like until you answer. That’s the year he was born, so any part that no longer suits him "
+        "goes back. Once you’ve slept on it, it stays for the week."
+      </p>
       <p>"Everyone takes after the kind of part that they hold most of. A burden wins a tie."</p>
       <ul>
         for streak in Streak.all { <li><StreakTag streak={streak}/> " {epithet(streak)}"</li> }

@@ -1,4 +1,5 @@
 // What your diary says of each day's stranger.
+import ../rules/people { Reading }
 import ../rules/week { Day }
 
 pub table headline(day: Day) -> Str {
@@ -10,22 +11,24 @@ pub table headline(day: Day) -> Str {
   :saturday  => "She has my face"
 }
 
-pub table arrival(day: Day) -> Str {
-  :monday    => "There’s a young man in the photograph, on the end, where there used to be wall. He has Mum’s chin. On the back someone has pencilled:"
-  :tuesday   => "She is about ten, and has pushed in at the very middle as though we had been saving the place. There’s crayon on the back:"
-  :wednesday => "He was born two years before Mum and Dad were married, and he stands a little apart, as if he knew it. The back says, in fountain pen:"
-  :thursday  => "She is the only one not squinting. The back gives two dates for her, and I wish that I hadn’t read the second. Under them:"
-  :friday    => "Twelve years old, and looking at the lens as if he could see how it works. He has ruled a line on the back, and written on it:"
-  :saturday  => "My twin, then. She’s standing just where I’d have stood, if I had ever put the camera down. It’s my own handwriting on the back:"
+pub table arrival(day: Day, reading: Reading) -> Str {
+  :monday    | :as_1963 => "There’s a young man in the photograph, on the end, where there used to be wall. He has Mum’s chin. On the back someone has pencilled:"
+  :monday    | :as_1968 => "There’s a lanky boy in the photograph, on the end, where there used to be wall. He has Mum’s chin. On the back someone has pencilled:"
+  :tuesday   | _        => "She is about ten, and has pushed in at the very middle as though we had been saving the place. There’s crayon on the back:"
+  :wednesday | _        => "He was born two years before Mum and Dad were married, and he stands a little apart, as if he knew it. The back says, in fountain pen:"
+  :thursday  | _        => "She is the only one not squinting. The back gives two dates for her, and I wish that I hadn’t read the second. Under them:"
+  :friday    | _        => "Twelve years old, and looking at the lens as if he could see how it works. He has ruled a line on the back, and written on it:"
+  :saturday  | _        => "My twin, then. She’s standing just where I’d have stood, if I had ever put the camera down. It’s my own handwriting on the back:"
 }
 
-pub table plea(day: Day) -> Str {
-  :monday    => "I wouldn’t need much. I could have driven, you know. I could have broken that window."
-  :tuesday   => "I have been waiting AGES. Somebody else could be the baby for once."
-  :wednesday => "I should have been there to carry things. I gather that a child had to do it."
-  :thursday  => "I only get twenty-three years, whatever you decide. I’d like them to have had something in them."
-  :friday    => "There are thirty-six parts and they are not being used efficiently."
-  :saturday  => "You’ve been on your own behind that thing for so long. Wouldn’t you like someone on your side?"
+pub table plea(day: Day, reading: Reading) -> Str {
+  :monday    | :as_1963 => "I wouldn’t need much. I could have driven, you know. I could have broken that window."
+  :monday    | :as_1968 => "I wouldn’t need much. I could have been left behind, you know. I wouldn’t have minded."
+  :tuesday   | _        => "I have been waiting AGES. Somebody else could be the baby for once."
+  :wednesday | _        => "I should have been there to carry things. I gather that a child had to do it."
+  :thursday  | _        => "I only get twenty-three years, whatever you decide. I’d like them to have had something in them."
+  :friday    | _        => "There are thirty-six parts and they are not being used efficiently."
+  :saturday  | _        => "You’ve been on your own behind that thing for so long. Wouldn’t you like someone on your side?"
 }
 
 pub table after_welcome(day: Day) -> Str {
