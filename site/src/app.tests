@@ -1,5 +1,5 @@
 import test_tabs { BrowserTab, becomes_true, css, open_tab }
-import ./model { expect_drawn, held_by, manner_of, solidity }
+import ./model { born_in, expect_age, expect_drawn, held_by, manner_of, solidity }
 import ./rules/character { family }
 import ./rules/parts { Anecdote, Part }
 import ./rules/people { Person }
@@ -142,7 +142,11 @@ fn expect_portrait(tab: BrowserTab, week: Week) {
       expect tab.count(css(sitter)) == 0
     }
 
-    if has_parts or is_asking { names.push(person.called) }
+    if has_parts or is_asking {
+      names.push(person.called)
+      expect_age(tab, sitter, 1983 - born_in(week, person))
+    }
+
     shoes = tab.count(css(".empty-shoes[data-person={person.name}]"))
     expect shoes == if has_parts or person.is_stranger { 0 } else { 1 }
   }
@@ -162,6 +166,10 @@ fn expect_album(tab: BrowserTab, week: Week) {
     holder = week.cast.holder(part)
     player = "#story-{part.anecdote.name} .player[data-person={holder.name}]"
     expect_drawn(tab, player, holder, part.streak, solidity(week, holder))
+    age = part.anecdote.year - born_in(week, holder)
+    expect_age(tab, player, age)
+    caption = tab.attribute(css("#story-{part.anecdote.name} .print svg"), "aria-label") else ""
+    expect caption.replace(" and ", ", ").split_text(", ").list().has("{holder.called} at {age}")
   }
 
   // A part has a button just when today's stranger has it, or could have it.
@@ -182,6 +190,7 @@ fn expect_cards(tab: BrowserTab, week: Week) {
     card = "#character-{person.name}"
     parts = held_by(week, person).map(part => "{role(part)} {part.anecdote.year}")
     expect tab.texts(css("{card} li > span:first-child")).sorted() == parts.sorted()
+    expect tab.has_text(css("{card} .eyebrow"), "Born {born_in(week, person)} ·")
     expect_drawn(tab, "{card} .cameo > g", person, manner_of(week, person), solidity(week, person))
   }
 
@@ -223,4 +232,11 @@ test "the photograph, album and cards follow a random week's calls" with test_ta
   set_time_limit(120s)
   seed = each(0..10)
   expect_desk(play_at_random(u32(seed), :evening(Day.all[1 + seed % 5]), calls: true))
+}
+
+test "the photograph, album and cards agree on the Felix of 1968, in a random week" with test_tabs {
+  set_time_limit(120s)
+  seed = each(0..6)
+  hour = if seed % 2 == 0 { Hour.morning(Day.all[seed]) } else { :evening(Day.all[seed]) }
+  expect_desk(play_at_random(u32(seed), hour, calls: true, reading: :as_1968))
 }

@@ -51,6 +51,14 @@ pub fn expect_drawn(tab: BrowserTab, selector: Str, person: Person, streak: Stre
   expect tab.count(css("{selector} path[d='{mouth(streak)}']")) == 1
 }
 
+// The selector matches a whole figure, which is as tall as someone of this age. They stop growing
+// at eighteen.
+pub fn expect_age(tab: BrowserTab, selector: Str, age: Int) {
+  scale = tab.attribute(css("{selector} > g:has(> .arm)"), "transform") else ""
+  height = scale.cut(' ').1?.strip_suffix(")")?.to_float() else panic("a figure is scaled")
+  expect (100.0 * height).round() == F64(min(30 + 4 * age, 100))
+}
+
 // The calls that could be made about a part, from the rules as a player is told them.
 pub fn possible_calls(week: Week, part: Part) -> List<Call> {
   :evening(today) = week.hour else return []

@@ -3,6 +3,7 @@ import json
 import test_tabs { BrowserTab, css, open_blank_tab, open_tab }
 import ./rules/ending { Ending }
 import ./rules/parts { Part }
+import ./rules/people { Person }
 import ./rules/plays { gifts }
 import ./rules/record { record_of }
 import ./rules/week { Day, Week }
@@ -45,6 +46,13 @@ pub fn turn_away(tab: BrowserTab, days: Int) {
   }
 }
 
+// Goes to bed, and turns away this many strangers, which ends on the night of the last.
+pub fn pass_days(tab: BrowserTab, days: Int) {
+  tab.click("Go to bed")
+  turn_away(tab, days - 1)
+  tab.click(css(".choices button:first-child"))
+}
+
 pub fn welcome(tab: BrowserTab, parts: [Part]) {
   press_parts(tab, parts)
   tab.click(css(".choices .primary"))
@@ -68,6 +76,24 @@ pub fn expect_in_plain_view(tab: BrowserTab, selector: Str, height: Int) {
   box = tab.bounding_box(css(selector))
   expect -1.0 < box.y and box.y + box.height < F64(height + 1)
   expect not tab.bounding_boxes(css(".answer, .thumb-index")).any(bar => bar.overlaps(box))
+}
+
+pub fn expect_reload_changes_nothing(tab: BrowserTab) {
+  shown = tab.screen()
+  tab.reload()
+  expect tab.screen() == shown
+}
+
+// The children at the reunion's table, from left to right.
+pub fn seated(tab: BrowserTab) -> List<Person> {
+  places = Person.all.filter_map(person => {
+    seat = css(".party > g:has([data-person={person.name}])")
+    if tab.count(seat) == 0 { return none }
+    transform = tab.attribute(seat, "transform") else ""
+    (try transform["translate(".size..].cut(' ').0.to_int(), person)
+  })
+
+  places.sorted_by(place => place.0).map(place => place.1)
 }
 
 // Plays from the first screen to the reunion.

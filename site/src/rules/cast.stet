@@ -130,6 +130,7 @@ pub fn Cast.read_year(edit self, reading: Reading) {
   @holders = Part.all.map(part => {
     if misfit(@holder(part), part, reading) is none { @holder(part) } else { part.sibling }
   })
+
   @reading = reading
 }
 

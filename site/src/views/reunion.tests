@@ -1,10 +1,10 @@
 import test_tabs { css, open_tab }
-import ../model { expect_drawn, held_by, manner_of, solidity }
+import ../model { born_in, expect_drawn, held_by, manner_of, solidity }
 import ../rules/ending { Ending }
 import ../rules/people { Person, siblings }
 import ../rules/plays { play_at_random, play_leaving, play_to, play_welcoming }
 import ../rules/week { Day, Week }
-import ../steps { open_week, play_week }
+import ../steps { open_week, play_week, seated }
 import ../words/manners { streak_name }
 import ../words/voice { names }
 
@@ -84,6 +84,7 @@ fn expect_reunion(week: Week) {
     }
   }
 
+  expect seated(tab) == (guests + lost).sorted_by(person => born_in(week, person))
   expect tab.count(css(".empty-chair")) == lost.size
   expect lost.all(sibling => tab.count(css(".empty-chair[data-person={sibling.name}]")) == 1)
   expect tab.texts(css(".absence")) == lost.map(sibling => "{trace_of(sibling)}")
@@ -111,4 +112,9 @@ test "a random week's reunion shows whoever holds a part" {
 test "the reunion follows a random week's calls" {
   set_time_limit(120s)
   expect_reunion(play_at_random(u32(each(0..8)), :reunion, calls: true))
+}
+
+test "the reunion seats the Felix of 1968, in a random week" {
+  set_time_limit(120s)
+  expect_reunion(play_at_random(u32(each(0..4)), :reunion, calls: true, reading: :as_1968))
 }

@@ -1,10 +1,11 @@
 import test_tabs { BrowserTab, css, open_tab }
 import ../model { possible_calls }
+import ../rules/people { Reading }
 import ../rules/plays { play_at_random, play_night, play_to }
 import ../rules/week { Day, Week }
 import ../steps {
-  ask_for, expect_in_plain_view, opacity, open_monday, open_save, open_week, press_parts, ring,
-  save_unheard, slot_name, turn_away, welcome,
+  ask_for, expect_in_plain_view, expect_reload_changes_nothing, opacity, open_monday, open_save,
+  open_week, pass_days, press_parts, ring, save_unheard, slot_name, turn_away, welcome,
 }
 import ../words/manners { streak_name }
 
@@ -25,9 +26,10 @@ test "a part can be asked for from its card" {
 
 test "in a random week, each night offers just the calls that can be made" {
   set_time_limit(120s)
-  seed = each(0..18)
+  seed = each(0..24)
   today = Day.all[seed % 6]
-  var week = play_at_random(u32(seed), :evening(today), calls: true)
+  reading = if seed < 18 { Reading.as_1963 } else { :as_1968 }
+  var week = play_at_random(u32(seed), :evening(today), calls: true, reading: reading)
   week.take_back_call()
   earlier = Day.all[..Int(today)].map(day => day.stranger)
   held = Part.all.filter(part => earlier.has(week.cast.holder(part)))
@@ -192,13 +194,6 @@ test "random clicks at night never break the page" {
 
 // The tests from here on are whole stories, played by the page's own buttons.
 
-// Goes to bed, and turns away this many strangers, which ends on the night of the last.
-fn pass_days(tab: BrowserTab, days: Int) {
-  tab.click("Go to bed")
-  turn_away(tab, days - 1)
-  tab.click(css(".choices button:first-child"))
-}
-
 fn welcome_next(tab: BrowserTab, parts: [Part]) {
   tab.click("Go to bed")
   welcome(tab, parts)
@@ -344,12 +339,6 @@ test "an exchange on the last night takes Ruth's last part" {
   tab.click("Go to bed")
   expect tab.texts(css(".chapter h2")) == ["One Place Too Many"]
   expect tab.count(css(".ask, .excuse, .telephone, #call")) == 0
-}
-
-fn expect_reload_changes_nothing(tab: BrowserTab) {
-  shown = tab.screen()
-  tab.reload()
-  expect tab.screen() == shown
 }
 
 test "three calls free Felix for the title's ending, with a reload after every step" {

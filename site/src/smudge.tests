@@ -1,0 +1,171 @@
+// Whole stories about Felix's smudged year, played by the page's own buttons.
+import test_tabs { BrowserTab, css, open_tab }
+import ./model { expect_age }
+import ./rules/parts { Part }
+import ./rules/people { Person }
+import ./rules/plays { play_to }
+import ./steps {
+  ask_for, expect_reload_changes_nothing, open_monday, open_save, pass_days, press_parts,
+  save_unheard, seated, welcome,
+}
+
+with test_tabs
+
+const neglected: List<Part> = [:not_picked, :left_behind, :not_woken]
+
+fn note_says(tab: BrowserTab, year: Int) -> Bool {
+  tab.texts(css("#diary cite")) == ["— Felix, born {year}"]
+}
+
+fn excuse_for(tab: BrowserTab, part: Part) -> Text {
+  tab.texts(css("#part-{part.name} .excuse")).join("")
+}
+
+fn year_buttons(tab: BrowserTab) -> Int {
+  tab.texts(css("button")).count(label => label.starts_with("Read it as"))
+}
+
+test "reading 1968 makes Felix a boy, and reading 1963 leaves the morning as it began" {
+  tab = open_monday()
+  began = tab.screen()
+  expect note_says(tab, 1963) and tab.count(css(".gift")) == 23
+  expect excuse_for(tab, :sang) == "Felix was 17, too old"
+  expect_age(tab, ".sitter[data-person=felix]", 20)
+
+  tab.press_in("Read it as 1968", "enter")
+  expect note_says(tab, 1968) and tab.is_focused("Read it as 1963")
+  expect tab.count(css(".gift")) == 25 and tab.count(css(".contents .open")) == 25
+  expect tab.is_visible("Give to Felix: the one who sang")
+  expect excuse_for(tab, :broke_window) == "Felix was 3, too young"
+  expect excuse_for(tab, :drove) == "Felix was 12, too young"
+  expect tab.has_text(css("#diary"), "a lanky boy") and not tab.has_text(css("#diary"), "young man")
+  expect tab.texts(css("blockquote")) == [
+    "I wouldn’t need much. I could have been left behind, you know. I wouldn’t have minded. — Felix, born 1968",
+  ]
+  expect tab.texts(css(".tally")) == ["Felix needs 3 parts"]
+  expect_age(tab, ".sitter[data-person=felix]", 15)
+
+  tab.press("enter")
+  expect tab.screen() == began
+}
+
+test "Felix keeps the parts that suit both years, and is younger in them" {
+  tab = open_monday()
+  press_parts(tab, [:not_picked, :lit_fuse, :signed_forms])
+  held = tab.texts(css(".retold .role"))
+  expect tab.has_text(css("#part-signed_forms"), "signed it, at 33")
+  tab.click("Read it as 1968")
+  expect tab.texts(css(".retold .role")) == held and not tab.is_disabled("Welcome Felix")
+  expect tab.has_text(css("#part-signed_forms"), "signed it, at 28")
+  tab.click("Characters")
+  expect tab.texts(css("#character-felix .eyebrow")) == ["Born 1968 · 3 parts"]
+}
+
+test "the Felix of 1968 frees Josie, and then his year can't be read again" {
+  tab = open_monday()
+  tab.click("Read it as 1968")
+  expect year_buttons(tab) == 1
+  welcome(tab, neglected)
+  expect tab.texts(css("#diary li"))
+    == ["Josie becomes the clown, with 6 parts left.", "Felix becomes the forgotten one."]
+  expect tab.has_text(css(".forecast"), "There is room in 11 stories.")
+  for _ in 0..5 {
+    expect year_buttons(tab) == 0
+    tab.click("Go to bed")
+    expect year_buttons(tab) == 0
+    tab.click(css(".choices button:first-child"))
+  }
+}
+
+// Presses each button in turn, and reloads after every one.
+fn click_and_reload(tab: BrowserTab, labels: [Str]) {
+  for label in labels {
+    tab.click(label)
+    expect_reload_changes_nothing(tab)
+  }
+}
+
+test "1968 decides a call and a seat, through every reload, until the week is lived again" {
+  set_time_limit(120s)
+  tab = open_monday()
+  click_and_reload(tab, [
+    "Read it as 1968",
+    "Give to Felix: the one who wasn’t picked",
+    "Give to Felix: the one who was left behind",
+    "Give to Felix: the one nobody woke",
+    "Welcome Felix",
+    "Go to bed",
+    "Turn her away",
+  ])
+
+  ask_for(tab, :left_behind)
+  offered = tab.texts(css(".choice .what"))
+  expect offered.size == 21 and offered.first() == "the one who said the word"
+  expect not offered.has("the one who drove") and not offered.has("the one who climbed the tower")
+  tab.click(css(".choice .what", text: "the one who sang"))
+  expect_reload_changes_nothing(tab)
+  expect tab.texts(css("#call li")) == [
+    "Josie is still the clown, with 7 parts.",
+    "Kit is still the pet, with 8 parts.",
+    "Felix is still the forgotten one, with 3 parts.",
+  ]
+
+  for him in ["him", "her", "him", "her"] {
+    click_and_reload(tab, ["Go to bed", "Turn {him} away"])
+  }
+
+  click_and_reload(tab, ["Go to bed"])
+  expect seated(tab) == [Person.ruth, :danny, :josie, :felix, :kit]
+  expect tab.texts(css(".chapter h2")) == ["More of Us, Much the Same"]
+  click_and_reload(tab, ["Live the week again", "Go to bed"])
+  expect note_says(tab, 1963)
+}
+
+test "thinking again keeps the year with the refused offer, and starting over forgets it" {
+  tab = open_monday()
+  tab.click("Read it as 1968")
+  press_parts(tab, [:sang, :built_rocket])
+  tab.click("Turn him away")
+  tab.reload()
+  tab.click("Think again")
+  expect note_says(tab, 1968) and tab.texts(css(".tally")) == ["Felix needs 1 more"]
+  expect tab.has_text(css("#part-built_rocket"), "Felix, who was 13, built the rocket")
+  tab.click("Start over")
+  tab.click("Start the week over")
+  tab.click("Go to bed")
+  expect note_says(tab, 1963)
+}
+
+test "the year shows in another tab, and either tab can change it" {
+  tab = open_monday()
+  other = open_tab("/")
+  tab.click("Read it as 1968")
+  expect note_says(other, 1968) and other.screen() == tab.screen()
+  other.click("Read it as 1963")
+  expect note_says(tab, 1963)
+}
+
+test "a tab that missed the change of year only catches up, whatever is pressed" {
+  tab = open_monday()
+  var newer = play_to(:as_it_was, until: :morning(:monday))
+  newer.read_year(:as_1968)
+  save_unheard(tab, newer)
+  expect note_says(tab, 1963)
+  tab.click(each("Give to Felix: the one who cooked", "Read it as 1968", "Turn him away"))
+  expect note_says(tab, 1968) and tab.count(css(".retold")) == 0
+  expect tab.texts(css(".tally")) == ["Felix needs 3 parts"]
+}
+
+// The page wrote this before the year was smudged.
+const save_before_smudge = `{"record":{"hour":{"evening":"tuesday"},"gifts":[{"part":"broke_window","to":"felix"},{"part":"drove","to":"felix"},{"part":"cooked","to":"felix"}],"offer":[]},"endings":["cuckoos"]}`
+
+test "a save from before the smudge opens with 1963, and keeps its ending" {
+  tab = open_save(save_before_smudge)
+  expect tab.is_visible("Tuesday night") and tab.count(css("[role=alert]")) == 0
+  expect tab.has_text(css("#part-drove"), "drove, at 17")
+  tab.click("Characters")
+  expect tab.texts(css("#character-felix .eyebrow")) == ["Born 1963 · 3 parts"]
+  pass_days(tab, 4)
+  tab.click("Go to bed")
+  expect tab.texts(css(".found")) == ["More of Us, Much the Same", "A Lovely Family"]
+}
