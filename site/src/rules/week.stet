@@ -460,6 +460,11 @@ pub proof fn calls_can_be_undone(night: Week, call: Call) {
   claim after_move(called, :reconsider) == after_move(night, :reconsider)
 }
 
+// Vera has no answers to give, since there's no night after hers.
+pub proof fn vera_is_never_rung(week: Week) {
+  claim if week.made is some(made) { made.before.holder(made.call.part) != :vera }
+}
+
 // This is only for claims, which can't call a method that edits.
 pub fn after_move(week: Week, move: Move) -> Week {
   var next = copy week

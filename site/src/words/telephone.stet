@@ -19,8 +19,7 @@ table reply_to_exchange(stranger: Person) -> Str {
   :gus   => "One moment, while I find a pen. One out, one in. Yes, that seems to be in order."
   :iris  => "Isn’t it a clear line, considering? Yes, let me have that one. It’s lovely to be given another day."
   :otto  => "One for one leaves the total unchanged. I’d have suggested it myself by Sunday."
-  :vera  => "I was just going to ask you the same thing. We always did swap plates."
-  else   => panic("only a stranger is rung")
+  else   => panic("only a stranger from before Saturday is rung")
 }
 
 table reply_to_nothing(stranger: Person) -> Str {
@@ -29,8 +28,7 @@ table reply_to_nothing(stranger: Person) -> Str {
   :gus   => "Of course. I was only carrying it until somebody asked. Regards to your mother."
   :iris  => "Take it, love. I shan’t be using it. Only tell it sometimes, and say that I was there."
   :otto  => "I had allowed a margin for this. Please note that the margin is now smaller."
-  :vera  => "You don’t have to say it. I’d have asked me too, and I’d have minded just this much."
-  else   => panic("only a stranger is rung")
+  else   => panic("only a stranger from before Saturday is rung")
 }
 
 // What you notice when a sibling who had vanished comes back.
