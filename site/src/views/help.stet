@@ -34,8 +34,8 @@ pub view Help(on.close) {
       <p>
         "Each night you may ring one stranger from an earlier day, and ask for a part back. It "
         "returns to its real sibling, even one who has vanished. Give the stranger another part "
-        "that they could take, or nothing if they have more than they asked for. You can take back "
-        "the call until you go to bed."
+        "that they could take, or nothing if they have more than they asked for. A choice says so "
+        "if it’s a sibling’s last part. You can take back the call until you go to bed."
       </p>
       <p>
         "Until Friday night, the diary also says who is coming tomorrow, and how many stories have "

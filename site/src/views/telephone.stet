@@ -61,10 +61,15 @@ view Exchanges(part: Part, on.close) {
 view Choice(call: Call) {
   <button class="plain choice" on.click={game.play(:ring(call), event)}>
     if call.exchange is some(part) {
+      holder = game.cast.holder(part)
       <span class="what">{role(part)}</span> " "
       <span class="particulars">
         "{part.anecdote.year} " <StreakTag streak={part.streak}/>
-        " " <span class="holder">"from " <Name person={game.cast.holder(part)}/></span>
+        " "
+        <span class="holder">
+          "from " <Name person={holder}/>
+          if game.cast.share(holder) == 1 { {fit(", [his] last", holder)} }
+        </span>
       </span>
     } else {
       <span class="what">"Nothing in exchange"</span>

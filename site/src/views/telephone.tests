@@ -1,5 +1,5 @@
 import test_tabs { BrowserTab, css, open_tab }
-import ../model { possible_calls }
+import ../model { held_by, possible_calls }
 import ../rules/people { Reading }
 import ../rules/plays { play_at_random, play_night, play_to }
 import ../rules/week { Day, Week }
@@ -47,7 +47,9 @@ test "in a random week, each night offers just the calls that can be made" {
   ask_for(tab, part)
   expect tab.texts(css(".choice")) == possible_calls(week, part).map(call => {
     it = call.exchange else return "Nothing in exchange"
-    "{role(it)} {it.anecdote.year} {streak_name(it.streak)} from {it.sibling.called}"
+    last = if it.sibling is :ruth | :josie { ", her last" } else { ", his last" }
+    mark = if held_by(week, it.sibling) == [it] { last } else { "" }
+    "{role(it)} {it.anecdote.year} {streak_name(it.streak)} from {it.sibling.called}{mark}"
   })
 }
 
@@ -324,10 +326,7 @@ test "thinking again undoes a call that took a part from the refused offer" {
 }
 
 test "an exchange on the last night takes Ruth's last part" {
-  tab = open_monday()
-  welcome(tab, [:broke_window, :left_gate, :lit_fuse])
-  pass_days(tab, 1)
-  welcome_next(tab, Part.all.filter(part => part.sibling == :ruth and part != :took_boat))
+  tab = open_with_ruth_fading()
   pass_days(tab, 3)
   expect tab.is_visible("Saturday night") and tab.count(css(".forecast")) == 0
   ring(tab, :lit_fuse, :took_boat)
@@ -339,6 +338,39 @@ test "an exchange on the last night takes Ruth's last part" {
   tab.click("Go to bed")
   expect tab.texts(css(".chapter h2")) == ["One Place Too Many"]
   expect tab.count(css(".ask, .excuse, .telephone, #call")) == 0
+}
+
+// Ruth has only the boat left, on Wednesday night.
+fn open_with_ruth_fading() -> BrowserTab {
+  tab = open_monday()
+  welcome(tab, [:broke_window, :left_gate, :lit_fuse])
+  pass_days(tab, 1)
+  welcome_next(tab, Part.all.filter(part => part.sibling == :ruth and part != :took_boat))
+  tab
+}
+
+fn marked_as_last(tab: BrowserTab) -> List<Text> {
+  tab.texts(css(".choice")).filter(choice => choice.contains(" last"))
+}
+
+test "a choice says that it's Ruth's last part, even if she would get another back" {
+  tab = open_with_ruth_fading()
+  ask_for(tab, :lit_fuse)
+  boat = "the one who took the boat 1999 daring from Ruth, her last"
+  expect tab.count(css(".choice")) == 11 and marked_as_last(tab) == [boat]
+  tab.click("Cancel")
+  pass_days(tab, 1)
+  ask_for(tab, :drove)
+  expect marked_as_last(tab) == [boat]
+}
+
+test "a choice says that it's Kit's last part, and not when he has two" {
+  kept = each<List<Part>>([:wore_cosy], [:baby, :wore_cosy])
+  nell = Part.all.filter(part => part.sibling == :kit and not kept.has(part))
+  tab = open_week(play_night(:tuesday, [felix_three, nell]))
+  ask_for(tab, :cooked)
+  mark = if kept.size == 1 { ", his last" } else { "" }
+  expect tab.texts(css(".choice")).has("the one who wore the tea cosy 1992 mischief from Kit{mark}")
 }
 
 test "three calls free Felix for the title's ending, with a reload after every step" {
