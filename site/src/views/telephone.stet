@@ -64,7 +64,7 @@ view Choice(call: Call) {
       holder = game.cast.holder(part)
       <span class="what">{role(part)}</span> " "
       <span class="particulars">
-        "{part.anecdote.year} " <StreakTag streak={part.streak}/>
+        <span class="year">{part.anecdote.year}</span> " " <StreakTag streak={part.streak}/>
         " "
         <span class="holder">
           "from " <Name person={holder}/>

@@ -364,6 +364,24 @@ test "a choice says that it's Ruth's last part, even if she would get another ba
   expect marked_as_last(tab) == [boat]
 }
 
+test "on a desk, the choices' years, kinds and holders are in three columns" {
+  set_time_limit(120s)
+  tab = open_with_ruth_fading()
+  ask_for(tab, :lit_fuse)
+  for width in [1280, 901, 601] {
+    tab.resize(width, 800)
+    for column in [".year", ".streak", ".holder"] {
+      boxes = tab.bounding_boxes(css(".choice {column}"))
+      expect boxes.size == 11 and boxes.all(box => box.x == boxes[0].x)
+
+      // Even "from Ruth, her last" takes one line.
+      expect boxes.all(box => box.height == boxes[0].height)
+    }
+
+    expect not tab.overflows_horizontally(css("dialog"))
+  }
+}
+
 test "a choice says that it's Kit's last part, and not when he has two" {
   kept = each<List<Part>>([:wore_cosy], [:baby, :wore_cosy])
   nell = Part.all.filter(part => part.sibling == :kit and not kept.has(part))
