@@ -127,10 +127,18 @@ pub fn Cast.read_year(edit self, reading: Reading) {
     @holder(part) == if is_lost { part.sibling } else { holder }
   }
 
-  @holders = Part.all.map(part => {
-    if misfit(@holder(part), part, reading) is none { @holder(part) } else { part.sibling }
-  })
+  for at, part in Part.all {
+    invariant @reading == old @reading
+    invariant every other: Part {
+      holder = (old self).holder(other)
+      is_lost = Int(other) < at and not suits(holder, other, reading)
+      @holder(other) == if is_lost { other.sibling } else { holder }
+    }
 
+    if misfit(@holder(part), part, reading) is not none { @restore(part) }
+  }
+
+  proof siblings_played_apart()
   @reading = reading
 }
 

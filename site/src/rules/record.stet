@@ -107,6 +107,7 @@ pub fn Record.replay(self) -> Week {
 // A gift that the rules forbid is dropped, and a stranger who is left short is turned away.
 fn Record.replay_days(self) -> Week {
   claim result.hour == @hour and result.made is none
+  claim result.cast.reading == if @hour == :prologue { Reading.as_1963 } else { @reading }
   claim every saved: Week {
     if is_record_of(self, saved) {
       has_caught_up(result.cast, saved.cast, Day.all.size) and result.refused == saved.refused
@@ -117,6 +118,7 @@ fn Record.replay_days(self) -> Week {
   for at, day in Day.all {
     invariant week.hour == if at == 0 { Hour.prologue } else { Hour.evening(Day.all[at - 1]) }
     invariant at == 0 or @hour.has_answered(Day.all[at - 1])
+    invariant week.cast.reading == if at == 0 { Reading.as_1963 } else { @reading }
     invariant every saved: Week {
       if is_record_of(self, saved) {
         has_caught_up(week.cast, saved.cast, at)
@@ -124,45 +126,55 @@ fn Record.replay_days(self) -> Week {
       }
     }
 
-    if not @hour.has_met(day) { break }
-    week.sleep()
+    if not @hour.has_met(day) {
+      proof nothing_more_is_due(self, week.cast, at)
+      return week
+    }
 
-    // The year comes before Felix's gifts, since it decides which of them suit him.
-    if day == :monday { week.read_year(@reading) }
+    week.sleep()
+    if day == :monday { @replay_reading(edit week) }
     if not @hour.has_answered(day) {
       replay_gifts(@gifts, edit week, day)
-      break
+      proof nothing_more_is_due(self, week.cast, at + 1)
+      return week
     }
 
     @replay_answer(edit week, day)
-  }
-
-  // The strangers whose days weren't replayed have nothing in the saved week either.
-  prove every saved: Week {
-    every day: Day {
-      every part: Part {
-        saved.hour.has_met(day) or saved.cast.holder(part) != day.stranger
-      }
-    }
   }
 
   if @hour == :reunion { week.sleep() }
   week
 }
 
+// The year comes before Felix's gifts, since it decides which of them suit him.
+fn Record.replay_reading(self, edit week: Week) {
+  proved require week.hour == :morning(:monday)
+  proved require every part: Part { week.cast.holder(part) != :felix }
+  claim week.hour == :morning(:monday) and week.cast.reading == @reading
+  claim every part: Part { week.cast.holder(part) == (old week.cast).holder(part) }
+
+  week.read_year(@reading)
+}
+
+// The cast is as `saved` was at this day's dawn, and the gifts are what its stranger had there.
+spec fn leads_to(gifts: [Gift], cast: Cast, saved: Cast, day: Day) -> Bool {
+  cast.reading == saved.reading
+    and has_caught_up(cast, saved, Int(day))
+    and lists_parts(gifts, saved, day.stranger)
+}
+
 fn replay_gifts(gifts: [Gift], edit week: Week, day: Day) {
   proved require week.hour == :morning(day)
-  claim week.hour == :morning(day)
+  claim week.hour == :morning(day) and week.cast.reading == old week.cast.reading
   claim changes_only(old week.cast, week.cast, day.stranger)
   claim every saved: Cast {
-    if lists_parts(gifts, saved, day.stranger) and has_caught_up(old week.cast, saved, Int(day)) {
-      has_caught_up(week.cast, saved, Int(day) + 1)
-    }
+    if leads_to(gifts, old week.cast, saved, day) { has_caught_up(week.cast, saved, Int(day) + 1) }
   }
 
   for at, gift in gifts {
+    invariant week.cast.reading == old week.cast.reading
     invariant every saved: Cast {
-      if lists_parts(gifts, saved, day.stranger) and has_caught_up(old week.cast, saved, Int(day)) {
+      if leads_to(gifts, old week.cast, saved, day) {
         every part: Part {
           is_given = gifts[..at].has(Gift { part, to: day.stranger })
           week.cast.holder(part)
@@ -174,8 +186,7 @@ fn replay_gifts(gifts: [Gift], edit week: Week, day: Day) {
     if gift.to == day.stranger {
       // The rules allowed this gift when it was first made, so they allow it again.
       prove every saved: Cast {
-        if lists_parts(gifts, saved, day.stranger)
-            and has_caught_up(old week.cast, saved, Int(day)) {
+        if leads_to(gifts, old week.cast, saved, day) {
           week.cast.holder(gift.part) == gift.to or week.cast.obstacle(gift.part, gift.to) is none
         }
       } by {
@@ -201,7 +212,8 @@ fn replay_gifts(gifts: [Gift], edit week: Week, day: Day) {
 // Gifts that are too few for a welcome don't become an offer, so they're tried on a copy.
 fn Record.replay_answer(self, edit week: Week, day: Day) {
   proved require week.hour == :morning(day) and @hour.has_answered(day)
-  claim week.hour == :evening(day)
+  proved require week.cast.reading == @reading
+  claim week.hour == :evening(day) and week.cast.reading == @reading
   claim every saved: Week {
     if is_record_of(self, saved) and has_caught_up(old week.cast, saved.cast, Int(day)) {
       has_same_night(week, saved, day)
@@ -252,6 +264,24 @@ pub proof fn reads_back(week: Week) {
   }
 }
 
+// The strangers whose days weren't replayed have nothing in the saved week either.
+proof fn nothing_more_is_due(record: Record, cast: Cast, days: Int) {
+  require every day: Day { Int(day) < days or not record.hour.has_met(day) }
+  claim every saved: Week {
+    if is_record_of(record, saved) and has_caught_up(cast, saved.cast, days) {
+      has_caught_up(cast, saved.cast, Day.all.size)
+    }
+  }
+
+  prove every saved: Week {
+    every day: Day {
+      every part: Part {
+        saved.hour.has_met(day) or saved.cast.holder(part) != day.stranger
+      }
+    }
+  }
+}
+
 // No earlier stranger has a part that's due to today's.
 proof fn is_unclaimed(cast: Cast, saved: Cast, part: Part, day: Day) {
   require has_caught_up(cast, saved, Int(day)) and saved.holder(part) == day.stranger
@@ -262,7 +292,7 @@ proof fn is_unclaimed(cast: Cast, saved: Cast, part: Part, day: Day) {
 // caught up, the cast is the one that was refused.
 proof fn is_whole_offer(before: Cast, after: Cast, saved: Week, offered: Cast, day: Day) {
   require saved.hour == :evening(day) and saved.refused == some(offered) and saved.made is none
-  require has_caught_up(before, saved.cast, Int(day))
+  require has_caught_up(before, saved.cast, Int(day)) and after.reading == saved.cast.reading
   require if has_caught_up(before, offered, Int(day)) {
     has_caught_up(after, offered, Int(day) + 1)
   }

@@ -66,7 +66,39 @@ pub proof fn scant_room_is_final(week: Week, day: Day, move: Move) {
   claim if next.hour == week.hour { scant_room(next) == scant_room(week) }
 
   share_fits_room(week.cast, day.stranger)
-  if next.hour == week.hour { room_stays(week.cast, next.cast, day.stranger) }
+  if next.cast.reading != week.cast.reading {
+    felix_always_has_room(week)
+    felix_always_has_room(next)
+  } else if next.hour == week.hour {
+    room_stays(week.cast, next.cast, day.stranger)
+  }
+}
+
+// Neither reading of his year leaves Felix with too little room.
+pub proof fn felix_always_has_room(week: Week) {
+  require week.hour == :morning(:monday)
+  claim scant_room(week) is none
+
+  // No other stranger has come yet, and the last three stories each have a part for either Felix.
+  prove every part: Part {
+    week.cast.holder(part) == :felix or not week.cast.holder(part).is_stranger
+  }
+
+  prove every part in [Part.cooked, :signed_forms, :took_boat] {
+    has_room(week.cast, part.anecdote, :felix)
+  } by {
+    open_part_has_room(week.cast, part, :felix)
+  }
+}
+
+proof fn open_part_has_room(cast: Cast, part: Part, stranger: Person) {
+  require stranger.is_stranger and suits(stranger, part, cast.reading)
+  require cast.holder(part) == stranger or not cast.holder(part).is_stranger
+  claim has_room(cast, part.anecdote, stranger)
+
+  if cast.obstacle(part, stranger) is some(:already_in(other)) {
+    prove is_open(cast, other, stranger)
+  }
 }
 
 // And otherwise some choice is enough: offering every part fills each story that has room.
@@ -86,6 +118,7 @@ pub proof fn room_can_be_filled(week: Week, day: Day) {
 fn after_offering_all(week: Week, day: Day) -> Week {
   proved require week.hour == :morning(day)
   claim result.hour == week.hour and changes_only(week.cast, result.cast, day.stranger)
+  claim result.cast.reading == week.cast.reading
   claim every part: Part { result.cast.obstacle(part, day.stranger) is not none }
 
   var filled = copy week
@@ -104,6 +137,7 @@ fn after_offering_all(week: Week, day: Day) -> Week {
 // A story's room doesn't depend on what the stranger is trying on.
 proof fn room_stays(before: Cast, after: Cast, stranger: Person) {
   require stranger.is_stranger and changes_only(before, after, stranger)
+  require before.reading == after.reading
   claim room_for(before, stranger) == room_for(after, stranger)
 
   prove every part: Part {
@@ -125,6 +159,7 @@ proof fn room_stays(before: Cast, after: Cast, stranger: Person) {
 // The part is still open, unless the stranger now has another in its story.
 proof fn open_part_keeps_room(before: Cast, after: Cast, part: Part, stranger: Person) {
   require stranger.is_stranger and changes_only(before, after, stranger)
+  require before.reading == after.reading
   claim if is_open(before, part, stranger) { has_room(after, part.anecdote, stranger) }
 
   if is_open(before, part, stranger) {
