@@ -106,7 +106,6 @@ pub fn Cast.without(self, stranger: Person) -> Cast {
 
   var cast = copy self
   for at, part in Part.all {
-    invariant cast.reading == @reading
     invariant every other: Part {
       is_restored = Int(other) < at and @holder(other) == stranger
       cast.holder(other) == if is_restored { other.sibling } else { @holder(other) }
@@ -128,7 +127,6 @@ pub fn Cast.read_year(edit self, reading: Reading) {
   }
 
   for at, part in Part.all {
-    invariant @reading == old @reading
     invariant every other: Part {
       holder = (old self).holder(other)
       is_lost = Int(other) < at and not suits(holder, other, reading)

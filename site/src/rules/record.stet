@@ -172,7 +172,6 @@ fn replay_gifts(gifts: [Gift], edit week: Week, day: Day) {
   }
 
   for at, gift in gifts {
-    invariant week.cast.reading == old week.cast.reading
     invariant every saved: Cast {
       if leads_to(gifts, old week.cast, saved, day) {
         every part: Part {
@@ -270,14 +269,6 @@ proof fn nothing_more_is_due(record: Record, cast: Cast, days: Int) {
   claim every saved: Week {
     if is_record_of(record, saved) and has_caught_up(cast, saved.cast, days) {
       has_caught_up(cast, saved.cast, Day.all.size)
-    }
-  }
-
-  prove every saved: Week {
-    every day: Day {
-      every part: Part {
-        saved.hour.has_met(day) or saved.cast.holder(part) != day.stranger
-      }
     }
   }
 }

@@ -67,6 +67,7 @@ pub proof fn scant_room_is_final(week: Week, day: Day, move: Move) {
 
   share_fits_room(week.cast, day.stranger)
   if next.cast.reading != week.cast.reading {
+    // Another year may change Felix's room, but it's enough both before and after.
     felix_always_has_room(week)
     felix_always_has_room(next)
   } else if next.hour == week.hour {
