@@ -37,6 +37,11 @@ These are proved for every sequence of moves, including while a stranger is tryi
 - **Every part belongs to exactly one person, who was alive and of a suitable age that year.**
   Nobody has two parts in one anecdote. Each part's ages fit its story, so the driver is at least
   17, the baby is at most 2, and a grown-up gives the speech.
+- **Felix has one year of birth at a time,** which is 1963 when a week begins. Every rule here goes
+  by it, and nobody else's year depends on it. It changes only by reading it on Monday morning,
+  which always works. He then keeps just those of his parts that still suit him, the rest go back
+  to their siblings, and no other part moves. Neither year leaves him too little room.
+- **Once you've slept on Monday, his year stays as it is until a new week begins.**
 - The morning's stranger can take a part exactly when a real sibling holds it, it suits them, and
   they aren't in that anecdote already. Otherwise the reason that's found is true. They can give it
   back that morning. Parts never pass between real siblings.
@@ -48,7 +53,7 @@ These are proved for every sequence of moves, including while a stranger is tryi
   from an earlier day, and the exchange is allowed. That's a part which a sibling holds, which suits
   the stranger, and which is in no story where they'd still have a part. It can be nothing only if
   they have more parts than they asked for. The choices that are found are just those, with nothing
-  first and then the album's order.
+  first and then the album's order. Vera is never rung, since hers is the last night.
 - **A stranger is found to have too little room exactly when no choice of parts that morning could
   welcome them.** The number of stories that's found is then the most parts that they could have,
   and it stays the same all morning.
@@ -70,9 +75,9 @@ These are proved for every sequence of moves, including while a stranger is tryi
   always fainter.
 - You get the one ending that describes the family: who has come, who is lost and who is burdened.
   An ending is found only by reaching it, stays found, and counts once.
-- A week that's saved, written as JSON and replayed is the same week, with its call. So a move on
-  the saved week is the move that the rules make. Replaying a save that's been edited by hand never
-  crashes, and gives a week that keeps the rules about who holds what.
+- A week that's saved, written as JSON and replayed is the same week, with its call and Felix's
+  year. So a move on the saved week is the move that the rules make. Replaying a save that's been
+  edited by hand never crashes, and gives a week that keeps the rules about who holds what.
 - A move is played only if the saved week is the one that it was meant for.
 - The page only saves from its three functions for a move, starting over and living the week again.
   None of them makes a blank save of its own, and it only starts over after you've confirmed that.
@@ -92,16 +97,22 @@ These things are only tested:
 - That the photograph, snapshots, cards and reunion show the right people, as solid as they should
   be and with the right expression. They're read back and compared with a plain model, for every
   number of parts that a sibling can have, and for a fixed set of random weeks.
+- That the whole page agrees on Felix's year: his note, his card, the tellings, his height in the
+  photograph and snapshots, and his seat. That the year's button keeps the focus, and stays in view
+  in four sizes of window.
+- That with 1963 every move does what it did before the year was smudged. Eight runs of 300 random
+  moves are compared with what the older rules made of them.
 - That each button makes the move that it names, on the week that's showing. So a press in an
   out-of-date tab only brings it up to date, and the second half of a double click does nothing.
 - That you're told of a save that can't be read, and that the browser keeps a copy of its text.
 - That the bar tells of too little room just when it's found, in the right words, and that four
   sizes of phone show all of that sentence and both answers. In a very short window, the bar is at
   the foot of the page instead.
-- That a save from before offers or calls were kept still opens, with its endings, and that a call
-  which is edited to break a rule is dropped whole.
+- That a save from before offers, calls or Felix's year were kept still opens, with its endings, and
+  that a call which is edited to break a rule is dropped whole.
 - That the night's buttons and choices show just the calls that were found, and the diary the room
   that was found. That a call works by keyboard, and in four sizes of window.
+- That a choice says so just when it's a sibling's last part, and that the choices line up on a desk.
 - That a call's news is true, and that the news of the night's welcome stays as it was.
 - That the bars never cover the album's focused button, in seven shapes of window.
 - That choosing a year puts the focus on its story, so that Tab goes on from there, and that the
@@ -140,7 +151,8 @@ How the pictures look, and whether the writing suits each ending, have only been
 - If Felix is trying on a part that doesn't suit the year that you turn to, it goes back to its
   sibling, since nobody may hold a part at the wrong age. The diary says that it will. He
   keeps the rest, and reading the first year again doesn't give him back what he lost.
-- A save with no year opens with 1963, and so does one that's edited to have 1968 before Monday.
+- A save with no year opens with 1963, and so does one that's edited to have 1968 before Monday. If
+  the year is edited later in the week, the gifts that no longer suit Felix are dropped.
 - A save with any value that can't be read is set aside whole, endings and all. A field whose name
   the page doesn't know is skipped without a word, since a later version may have added it.
 
