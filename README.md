@@ -32,40 +32,51 @@ It's written in Stet, whose pages are experimental. It has only been tried in Ch
 
 ## The rules
 
-These are proved for every sequence of moves, including while a stranger is trying parts on.
+These are proved for every sequence of moves, including while a stranger is trying parts on. A move
+is giving or returning a part, reading Felix's year, answering, thinking again, making or taking
+back a call, or going to bed. Starting over and living the week again begin a new week.
+
+**Parts**
 
 - **Every part belongs to exactly one person, who was alive and of a suitable age that year.**
   Nobody has two parts in one anecdote. Each part's ages fit its story, so the driver is at least
   17, the baby is at most 2, and a grown-up gives the speech.
-- **Felix has one year of birth at a time,** which is 1963 when a week begins. Every rule here goes
-  by it, and nobody else's year depends on it. It changes only by reading it on Monday morning,
-  which always works. He then keeps just those of his parts that still suit him, the rest go back
-  to their siblings, and no other part moves. Neither year leaves him too little room.
-- **Once you've slept on Monday, his year stays as it is until a new week begins.**
 - The morning's stranger can take a part exactly when a real sibling holds it, it suits them, and
-  they aren't in that anecdote already. Otherwise the reason that's found is true. They can give it
+  they aren't in that anecdote already. If they can't, the reason is a true one. They can give it
   back that morning. Parts never pass between real siblings.
-- A stranger has no parts before their day. Once answered, they have none, or at least as many as
-  they asked for. Turning one away returns just their parts.
+- A stranger has no parts before their day. Turning one away returns just their parts.
 - **Someone you've welcomed never has fewer parts than they asked for,** for as long as that answer
   stands, whatever calls you make.
-- A call is made exactly when it's night, there's been no call yet, the part is held by a stranger
-  from an earlier day, and the exchange is allowed. That's a part which a sibling holds, which suits
-  the stranger, and which is in no story where they'd still have a part. It can be nothing only if
-  they have more parts than they asked for. The choices that are found are just those, with nothing
-  first and then the album's order. Vera is never rung, since hers is the last night.
-- **A stranger is found to have too little room exactly when no choice of parts that morning could
-  welcome them.** The number of stories that's found is then the most parts that they could have,
-  and it stays the same all morning.
-- **The room that's foretold at bedtime is the room that the morning finds:** the most parts that
-  tomorrow's stranger can be given. There's a forecast on just the nights from Monday to Friday.
+- **A stranger has too little room exactly when no choice of parts that morning could welcome
+  them.** Their room is the most parts that they could have, one to a story. If it's too little, it
+  stays the same all morning.
+- **The room that's foretold at bedtime is the room that the morning finds.** There's a forecast on
+  just the nights from Monday to Friday.
+
+**Felix's year**
+
+- **Felix has one year of birth at a time,** which is 1963 when a week begins. Every rule here goes
+  by it, and nobody else's year depends on it. With either year, there's room to welcome him.
+- You can change it on Monday morning, and at no other time. Any of his parts that no longer suit
+  him then go back to their siblings, and no other part moves.
+- **Once you've slept on Monday, his year stays as it is until a new week begins.**
+
+**Calls, and changing your mind**
+
+- Each night you can make one call, for a part that a stranger from an earlier day holds. So Vera is
+  never rung, since hers is the last night.
+- In exchange you can give any part that a sibling holds, if it suits the stranger and wouldn't be
+  their second in one story. You can give nothing only if they have more parts than they asked for.
+  The choices are just those, with nothing first and then the album's order.
 - **Taking back a call leaves the night just as it was. Thinking again leaves the morning just as it
-  was,** whichever the answer, and whether or not you've made a call. A stranger who has been turned
-  away holds no part, and their offer is kept only for that night.
-- **Once you sleep on it, it's for good.** Short of starting over, that day never comes round again,
-  and its answer stands. **Its stranger's parts change only by a call to them, which moves just the
-  parts that you chose, once a night at most.** Thinking again only leads from an evening to its own
-  morning. Sleep skips no day, and does nothing until you've answered.
+  was,** whichever the answer, and whether or not you've made a call. Once you've turned a stranger
+  away they hold no part, and what you offered them is remembered only for that night.
+- **Once you sleep on it, it's for good.** That day never comes round again that week, and its
+  answer stands. **Its stranger's parts change only by a call to them, which moves just the parts
+  that you chose.** Going to bed skips no day, and does nothing until you've answered.
+
+**Characters and the reunion**
+
 - **A person's manner follows from the parts they now hold.** It's the kind of part that they have
   most of, and a burden wins a tie. Their undertone is the next strongest kind. The parts that
   they're described by are their own.
@@ -75,22 +86,28 @@ These are proved for every sequence of moves, including while a stranger is tryi
   always fainter.
 - You get the one ending that describes the family: who has come, who is lost and who is burdened.
   An ending is found only by reaching it, stays found, and counts once.
-- A week that's saved, written as JSON and replayed is the same week, with its call and Felix's
-  year. So a move on the saved week is the move that the rules make. Replaying a save that's been
-  edited by hand never crashes, and gives a week that keeps the rules about who holds what.
-- A move is played only if the saved week is the one that it was meant for.
-- The page only saves from its three functions for a move, starting over and living the week again.
-  None of them makes a blank save of its own, and it only starts over after you've confirmed that.
-  Living the week again does nothing before the reunion. The claims about the page rest on Stet's
-  experimental model of pages.
+
+**The save**
+
+- A saved week reads back as the same week, with its call and Felix's year. Any save that can be
+  read, even one that's been edited by hand, gives a week that keeps the rules about who holds what.
+- A move is ignored if another tab has changed the week that it was meant for. Starting over and
+  living the week again aren't moves, so they can erase a week that this tab hasn't shown yet.
+- Starting over and living the week again both keep your endings. Living the week again does nothing
+  before the reunion.
+- The page saves only for a move or a new week, and starts over only after you've confirmed that.
 
 ### Where the proofs stop
 
-All but the last are about the functions in site/src/rules, and no proof says what a view draws. They
-take the table of birth and death years, each anecdote's year and each part's kind as given. The ages
-that fit a story are a judgment, which `is_believable` sets down loosely. They trust the browser to
-keep the text that it's given, and if two tabs save at the same instant, one move may be lost. An
-ending stays found only while the save can be read.
+The last rule rests on Stet's experimental model of pages. The others are about the functions in
+site/src/rules, and no proof says what the page draws or how it words things.
+
+The proofs take the story's facts as given: the years of births, deaths and anecdotes, who really
+played each part, its kind, which kinds are burdens, and how many parts each stranger asks for. The
+ages that fit a story are a judgment, which `is_believable` sets down loosely.
+
+They trust the browser to keep the save. If two tabs save at the same instant, one move may be lost,
+and an ending stays found only while the save can be read.
 
 These things are only tested:
 
@@ -102,16 +119,17 @@ These things are only tested:
   in four sizes of window.
 - That with 1963 every move does what it did before the year was smudged. Eight runs of 300 random
   moves are compared with what the older rules made of them.
-- That each button makes the move that it names, on the week that's showing. So a press in an
-  out-of-date tab only brings it up to date, and the second half of a double click does nothing.
+- That each move's button makes the move that it names, on the week that's showing. So in an
+  out-of-date tab it only brings the tab up to date, and the second half of a double click does
+  nothing.
 - That you're told of a save that can't be read, and that the browser keeps a copy of its text.
-- That the bar tells of too little room just when it's found, in the right words, and that four
+- That the bar tells of too little room just when that's so, in the right words, and that four
   sizes of phone show all of that sentence and both answers. In a very short window, the bar is at
   the foot of the page instead.
 - That a save from before offers, calls or Felix's year were kept still opens, with its endings, and
   that a call which is edited to break a rule is dropped whole.
-- That the night's buttons and choices show just the calls that were found, and the diary the room
-  that was found. That a call works by keyboard, and in four sizes of window.
+- That the night's buttons and choices show just the calls that are allowed, and the diary the right
+  forecast. That a call works by keyboard, and in four sizes of window.
 - That a choice says so just when it's a sibling's last part, and that the choices line up on a desk.
 - That a call's news is true, and that the news of the night's welcome stays as it was.
 - That the bars never cover the album's focused button, in seven shapes of window.
