@@ -25,6 +25,7 @@ to Friday, the diary also says who is coming tomorrow, and how many stories have
 
     stet run --watch    # serves it at http://127.0.0.1:8080
     stet test           # needs Node 22.15 or later, and Chromium for a few tests
+    stet test --scripts # also runs test/, which needs Python 3.10 or later, and Chromium
     stet prove
     stet release        # writes the site to site/dist
 
@@ -133,6 +134,9 @@ These things are only tested:
 - That a choice says so just when it's a sibling's last part, and that the choices line up on a desk.
 - That a call's news is true, and that the news of the night's welcome stays as it was.
 - That the bars never cover the album's focused button, in seven shapes of window.
+- That a font size from 12 to 32 works as the usual one does in a window that's in proportion. Nine
+  screens are tried in seven windows with five sizes. Every button can be scrolled clear, nothing
+  runs off the side, and the bars cover no more of the window.
 - That choosing a year puts the focus on its story, so that Tab goes on from there, and that the
   story's top is clear of the tabs in seven widths of window.
 - Exactly who can hold each part, and at what age.
@@ -178,7 +182,8 @@ How the pictures look, and whether the writing suits each ending, have only been
 
 In site/src, rules/ has the rules and their claims, words/ has the writing, art/ draws the SVG, and
 views/ has the HTML. game.stet holds the state, and model.tests says what the page should show of a
-person or a call. rules/plays.tests has a way to each ending, if you want it spoiled.
+person or a call. rules/plays.tests has a way to each ending, if you want it spoiled. The scripts in
+test/ drive Chromium themselves, to try browser settings that Stet's test tabs don't have.
 
 The page uses Stet's look, tabs, dialogs, tooltips and icons. It leaves out these parts:
 

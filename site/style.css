@@ -91,12 +91,13 @@ h1, h2, h3 { font-weight: 400; letter-spacing: 0; }
 .gift.given { background: var(--ballpoint); color: #fff; }
 .excuse { color: var(--faint-ink); font-size: .76rem; line-height: 1.25; text-align: center; }
 
-@media (max-width: 600px) {
+/* Every sheet measures the window in rem, so a larger font is laid out as a smaller window is. */
+@media (max-width: 37.5rem) {
   .gift, .ask, .excuse { width: auto; }
   .excuse { text-align: left; }
 }
 
-@media (max-width: 900px) {
+@media (max-width: 56.25rem) {
   .desk { grid-template-columns: minmax(0, 1fr); gap: 1rem; }
   .mantel { position: static; max-height: none; padding-bottom: 0; overflow: visible; }
   .mantel > .print { width: min(100%, 36rem); }
@@ -104,12 +105,12 @@ h1, h2, h3 { font-weight: 400; letter-spacing: 0; }
 }
 
 /* On a phone the bar has a line for each person in the news. */
-@media (max-width: 600px) {
+@media (max-width: 37.5rem) {
   :root { scroll-padding-bottom: 12rem; }
 }
 
 /* Pinned bars would fill a window this small, so they scroll with the page. */
-@media (max-width: 600px) and (max-height: 22rem), (max-height: 16rem) {
+@media (max-width: 37.5rem) and (max-height: 22rem), (max-height: 16rem) {
   :root { scroll-padding-bottom: 0; }
   .room { padding-bottom: 0; }
   .room button { scroll-margin-top: 0; }

@@ -23,8 +23,8 @@
 .contents { display: flex; flex: 0 1 27rem; }
 .contents button { flex: 1; padding: .3rem 0; color: var(--chalk); font-size: .78rem; text-align: center; }
 .contents button:hover { background: #fff2; }
-.contents span { display: flex; justify-content: center; gap: 2px; }
-.contents i { width: 6px; height: 6px; border-radius: 50%; background: #fff3; }
+.contents span { display: flex; justify-content: center; gap: .125rem; }
+.contents i { width: .375rem; height: .375rem; border-radius: 50%; background: #fff3; }
 .contents .open { background: var(--gold); }
 .contents .taken { border-radius: 0; background: #8fb0ff; }
 
@@ -37,7 +37,7 @@
   to { clip-path: inset(0); }
 }
 
-@media (max-width: 600px) {
+@media (max-width: 37.5rem) {
   .story { padding: 1.1rem; }
   .story:nth-of-type(even) .print { order: 0; }
   .story > header, .passage { flex-direction: column; align-items: stretch; }

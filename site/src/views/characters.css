@@ -11,7 +11,7 @@ small { color: var(--faint-ink); font-family: var(--font-sans); }
 .aside { color: var(--faint-chalk); font: italic 1.02rem/1.4 var(--font-serif); }
 .gone { padding: 1.5rem; border: 1px dashed; text-align: center; }
 
-@media (max-width: 600px) {
+@media (max-width: 37.5rem) {
   .character { padding: 1rem; }
   .group { flex-direction: column; align-items: stretch; }
   .strength { flex: none; }

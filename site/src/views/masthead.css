@@ -15,7 +15,7 @@ li[aria-current=true] { color: var(--gold); font-weight: 700; }
 small { display: block; color: inherit; font: .66rem var(--font-sans); letter-spacing: .1em; text-transform: uppercase; }
 .tools { display: flex; }
 
-@media (max-width: 900px) {
+@media (max-width: 56.25rem) {
   .masthead { column-gap: 0; }
   h1 { font-size: 1.2rem; }
   .tools button { padding-inline: .3rem; font-size: .75rem; }

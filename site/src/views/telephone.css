@@ -22,7 +22,7 @@ li { margin: 0; border-top: 1px solid var(--rule); }
 .particulars { display: flex; align-items: center; gap: .6rem; color: var(--faint-ink); font: .82rem var(--font-sans); }
 
 /* On a desk, the years, kinds and holders each have a column, which fits the longest of them. */
-@media (min-width: 601px) {
+@media (width > 37.5rem) {
   .exchanges { width: min(40rem, 100vw - 2rem); }
   .choice { flex-wrap: nowrap; }
   .particulars { display: grid; flex: none; grid-template-columns: 2.6em 7.2em 10.5em; justify-items: start; }
