@@ -1,6 +1,8 @@
 // What's in view when a morning opens.
 import test_tabs { BrowserTab, css, open_tab }
-import ./steps { expect_in_plain_view, ring, welcome }
+import ./rules/plays { play_to }
+import ./rules/week { Day }
+import ./steps { expect_in_plain_view, open_week, ring, save_unheard, welcome }
 
 with test_tabs
 
@@ -29,4 +31,38 @@ test "in a wide, short window, Monday and Wednesday open with the whole photogra
   ring(tab, :drove, :held_baby)
   tab.click("Go to bed")
   expect_whole_photograph(tab, "gus", height)
+}
+
+// Every way that a tab can come to show a morning.
+type Waking = bed | think_again | bed_in_other_tab | press_when_out_of_date
+
+const windows: List<(Int, Int)> = [
+  (320, 256), (320, 568), (667, 375), (901, 260), (932, 430), (1024, 600), (1280, 200), (1280, 800),
+]
+
+test "any morning opens on the top of the photograph, in any window, wherever you had scrolled" {
+  set_time_limit(120s)
+  (waking, shape) = (Waking.all[each(0..Waking.all.size)], each(0..windows.size))
+  (width, height) = windows[shape]
+  night = Day.all[(shape + Int(waking)) % 5]
+  tab = open_week(play_to(:scapegoat, until: :evening(night)))
+  tab.resize(width, height)
+  scroll_down(tab)
+  tab.focus(css(".contents button:last-child"))
+  tab.press("enter")
+  match waking {
+    :bed => tab.press_in("Go to bed", "enter")
+    :think_again => tab.press_in("Think again", "enter")
+    :bed_in_other_tab => open_tab("/").press_in("Go to bed", "enter")
+    :press_when_out_of_date => {
+      save_unheard(tab, play_to(:scapegoat, until: :morning(:saturday)))
+      tab.press_in("Go to bed", "enter")
+    }
+  }
+
+  // Nothing is scrolled, and the top of the photograph is above the bar.
+  (masthead, photograph) = (tab.bounding_box(css(".masthead")), tab.bounding_box(css(".portrait")))
+  expect masthead.y == 0.0 and photograph.y > masthead.height
+  expect photograph.y + 40.0 < min(F64(height), tab.bounding_box(css(".answer")).y)
+  expect tab.is_focused(css("#diary")) == (waking != :bed_in_other_tab)
 }
