@@ -137,6 +137,8 @@ These things are only tested:
 - That a font size from 12 to 32 works as the usual one does in a window that's in proportion. Nine
   screens are tried in seven windows with five sizes. Every button can be scrolled clear, nothing
   runs off the side, and the bars cover no more of the window.
+- That every morning opens on the top of the photograph, in eight shapes of window, whether you went
+  to bed, thought again or played in another tab.
 - That choosing a year puts the focus on its story, so that Tab goes on from there, and that the
   story's top is clear of the tabs in seven widths of window.
 - Exactly who can hold each part, and at what age.
@@ -163,6 +165,8 @@ How the pictures look, and whether the writing suits each ending, have only been
   parts, and an offer that's edited by hand keeps the same rules as any gift.
 - Only tonight's call is saved as a call, and if it's edited to break a rule, it's dropped whole.
   Going to bed folds it into the list of who holds what, where an edit is treated as any gift's is.
+- Thinking again opens the morning on the photograph, as going to bed does. Any other tab that has
+  the game open scrolls there too, and keeps its focus. A reload keeps your place on the page.
 - The diary says that a call is possible only if some part can be asked for. Once the call is made,
   no part has a button or says that it can't be spared.
 - The choices close if another tab changes the week. They open with the focus on Cancel, and making

@@ -29,7 +29,7 @@ view Page() {
       }
       if game.hour == :reunion { <Reunion/> }
       <div class="desk">
-        <div class="mantel">
+        <div class="mantel" id="mantel">
           <div class="print"><Portrait cast={game.cast} newcomer={game.newcomer}/></div>
           if game.hour == :reunion { <Endings/> } else { <Diary/> }
         </div>

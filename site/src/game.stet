@@ -53,6 +53,18 @@ fn turn_to_diary() {
   Window.scroll_to("top")
 }
 
+// This follows the week and not the buttons, since another tab can bring the morning too. On a desk
+// the photograph's column scrolls by itself, and giving the diary the focus may have moved it.
+task open_mornings_on_photograph {
+  loop {
+    last = copy @newcomer
+    await until @newcomer != last
+    if @newcomer is none { continue }
+    Window.scroll_to("top")
+    Window.scroll("mantel", 0, 0)
+  }
+}
+
 // A call's news is well down the diary. Coming to it from above shows its start, however long it
 // is.
 fn turn_to_call() {
