@@ -8,7 +8,7 @@ from chromium import open_tab
 
 MONDAY = {"morning": "monday"}
 TURN_AWAY, WELCOME, BED = ".choices button", ".choices .primary", ".diary .primary"
-YEAR = ".diary button"
+YEAR, THINK_AGAIN = ".diary button", ".diary button:not(.primary)"
 
 # These put five people in the bar's news.
 FOUR_GIFTS = ["not_picked", "lit_fuse", "signed_forms", "wore_cosy"]
@@ -66,6 +66,20 @@ def use_the_album_above_a_tall_bar(tab):
     assert tab.texts("cite")[0] == "— Felix, born 1968"
 
 
+# With this font, these windows are narrower than any phone is with the usual one.
+def open_on_the_photograph_in_a_narrow_window(tab):
+    for width in [320, 360, 500, 620]:
+        for height in [568, 720, 900, 1040]:
+            tab.set_window(width, height, font=32)
+            tab.open({"evening": "monday"}, felix=FOUR_GIFTS)
+            tab.click(THINK_AGAIN)
+            top, bar = tab.run(
+                "() => all('.portrait, .answer').map(it => it.getBoundingClientRect().y)"
+            )
+            assert 0 < top < min(height, bar) - 80, (width, height)
+
+
 with open_tab() as tab:
     play_a_week_by_mouse(tab)
     use_the_album_above_a_tall_bar(tab)
+    open_on_the_photograph_in_a_narrow_window(tab)
