@@ -110,7 +110,7 @@ h1, h2, h3 { font-weight: 400; letter-spacing: 0; }
 }
 
 /* Pinned bars would fill a window this small, so they scroll with the page. */
-@media (max-width: 37.5rem) and (max-height: 22rem), (max-height: 16rem) {
+@media (width < 20rem) and (max-height: 32rem), (max-width: 37.5rem) and (max-height: 22rem), (max-height: 16rem) {
   :root { scroll-padding-bottom: 0; }
   .room { padding-bottom: 0; }
   .room button { scroll-margin-top: 0; }
