@@ -1,4 +1,4 @@
-import test_tabs { BrowserTab, css, open_tab }
+import test_tabs { BrowserTab, css, open_tab, wait }
 import ../model { held_by, with_all_offered }
 import ../rules/call { Call }
 import ../rules/plays { play_at_random, play_night }
@@ -161,6 +161,32 @@ test "the year's button can be pressed again and again, and stays in view with t
     tab.press(if year == 1968 { "enter" } else { "space" })
     expect tab.texts(css("cite")) == ["— Felix, born {year}"]
   }
+}
+
+// Clicks wherever the pointer is, a second after the last time. The year changes, and the button
+// stays where it was.
+fn read_without_moving(tab: BrowserTab, year: Int) {
+  wait(1s)
+  before = tab.bounding_box(css(".diary button"))
+  tab.pointer_down()
+  tab.pointer_up()
+  expect tab.texts(css("cite")) == ["— Felix, born {year}"]
+  expect tab.is_focused(css(".diary button"))
+  after = tab.bounding_box(css(".diary button"))
+  expect (after.x, after.y) == (before.x, before.y)
+}
+
+test "a second click in the same spot reads the year back, and a double click reads it once" {
+  set_time_limit(120s)
+  (width, height) = each((1280, 800), (1280, 720), (1100, 700), (540, 720))
+  tab = open_monday()
+  tab.resize(width, height)
+  tab.focus("Read it as 1968")
+  tab.hover("Read it as 1968")
+  for year in [1968, 1963] { read_without_moving(tab, year) }
+  wait(1s)
+  tab.double_click("Read it as 1968")
+  expect tab.texts(css("cite")) == ["— Felix, born 1968"]
 }
 
 test "a part that doesn't suit the other year goes back, and stays back" {
