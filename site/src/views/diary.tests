@@ -1,7 +1,8 @@
 import test_tabs { BrowserTab, css, open_tab, wait }
 import ../model { held_by, with_all_offered }
 import ../rules/call { Call }
-import ../rules/plays { play_at_random, play_night }
+import ../rules/parts { Part }
+import ../rules/plays { play_at_random, play_night, play_to }
 import ../steps { expect_in_plain_view, open_monday, open_week, press_parts, turn_away }
 
 with test_tabs
@@ -187,6 +188,51 @@ test "a second click in the same spot reads the year back, and a double click re
   wait(1s)
   tab.double_click("Read it as 1968")
   expect tab.texts(css("cite")) == ["— Felix, born 1968"]
+}
+
+// Reading 1968 takes back none of these, some, or all. That changes the album, the cards and the
+// bar.
+const on_trial: List<List<Part>> = [
+  [],
+  [:drove, :cooked, :gave_speech, :held_baby, :climbed_tower, :crossed_ice, :broke_window],
+  [:drove, :held_baby, :climbed_tower],
+]
+
+fn open_trying(parts: [Part]) -> BrowserTab {
+  var week = play_to(:as_it_was, until: :morning(:monday))
+  for part in parts { week.give(part) }
+  open_week(week)
+}
+
+// Pointing at the button by its name would first scroll it well clear of the bar.
+fn read_both_ways(tab: BrowserTab) {
+  (button, body) = (tab.bounding_box(css(".diary button")), tab.bounding_box(css("body")))
+  tab.point_at(css("body"), button.x + 50.0 - body.x, button.y + button.height / 2.0 - body.y)
+  expect tab.bounding_box(css(".diary button")) == button
+  for year in [1968, 1963] { read_without_moving(tab, year) }
+}
+
+test "the year's button stays under the pointer at any width, even right beside the bar" {
+  set_time_limit(120s)
+  tab = open_trying(on_trial[each(0..on_trial.size)])
+  width = each(320, 340, 360, 390, 540, 700, 901, 1100, 1280, 1440)
+  tab.resize(width, 1000)
+  if width <= 900 {
+    (button, bar) = (tab.bounding_box(css(".diary button")), tab.bounding_box(css(".answer")))
+    tab.resize(width, (button.y + button.height + bar.height + 1.0).to_int_clamped(0, 2000))
+  }
+
+  read_both_ways(tab)
+}
+
+test "the year's button stays under the pointer at the foot of the album or the cards" {
+  set_time_limit(120s)
+  tab = open_trying(on_trial[each(1..on_trial.size)])
+  tab.click(each("Album", "Characters"))
+  (width, height) = each((910, 460), (1040, 250), (1040, 280), (1280, 800), (1280, 2000))
+  tab.resize(width, height)
+  for target in [".mantel", "#pages"] { tab.scroll_by(css(target), 0.0, 100000.0) }
+  read_both_ways(tab)
 }
 
 test "a part that doesn't suit the other year goes back, and stays back" {
