@@ -118,6 +118,8 @@ These things are only tested:
 - That the whole page agrees on Felix's year: his note, his card, the tellings, his height in the
   photograph and snapshots, and his seat. That the year's button keeps the focus, and stays in view
   in four sizes of window.
+- That the year's button stays under the mouse when it's pressed, in ten widths of window and at the
+  foot of the page, even when parts go back.
 - That with 1963 every move does what it did before the year was smudged. Eight runs of 300 random
   moves are compared with what the older rules made of them.
 - That each move's button makes the move that it names, on the week that's showing. So in an

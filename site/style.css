@@ -64,6 +64,14 @@ h1, h2, h3 { font-weight: 400; letter-spacing: 0; }
 /* Monday's diary has a button, which has to stay clear of the bar when it has the focus. */
 .mantel:has(.smudge) { --diary-room: 28rem; scroll-padding-bottom: 7rem; }
 
+/* Pressing it may shorten the page, and that mustn't move it. So the page keeps room to scroll, and
+   its foot doesn't push this column up. */
+.mantel:has(.smudge) + #pages { min-height: 100dvh; }
+
+@media (width > 56.25rem) {
+  .mantel:has(.smudge) { margin-bottom: -100dvh; padding-bottom: 7rem; }
+}
+
 .sheaf { display: grid; grid-template-columns: minmax(0, 1fr); gap: 1.25rem; }
 
 .paper {
@@ -114,7 +122,7 @@ h1, h2, h3 { font-weight: 400; letter-spacing: 0; }
   :root { scroll-padding-bottom: 0; }
   .room { padding-bottom: 0; }
   .room button { scroll-margin-top: 0; }
-  .room :is(.thumb-index, .answer) { position: static; }
+  .room :is(.thumb-index, .answer) { position: static; isolation: isolate; }
 }
 
 @media (prefers-reduced-motion: reduce) {

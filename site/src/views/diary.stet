@@ -35,27 +35,35 @@ view Prologue() {
 }
 
 view Morning(day: Day) {
-  stranger = day.stranger
-  born = stranger.born(game.reading)
-  years = if stranger.died is some(died) { "{born}–{died}" } else { "born {born}" }
-
   <p class="eyebrow">"{day.called} morning"</p>
   <h2>{headline(day)}</h2>
-  <p>{arrival(day, game.reading)}</p>
-  <blockquote>
-    {plea(day, game.reading)} " "
-    <cite class.smudged={day == :monday}>"— " <Name person={stranger}/> ", {years}"</cite>
-  </blockquote>
-  if day == :monday { <Smudge/> }
+  if day == :monday { <Smudge/> } else { <Arrival day={day} reading={game.reading}/> }
 }
 
-// Both readings share one button, so that it keeps the focus.
+view Arrival(day: Day, reading: Reading) {
+  stranger = day.stranger
+  born = stranger.born(reading)
+  years = if stranger.died is some(died) { "{born}–{died}" } else { "born {born}" }
+
+  <p>{arrival(day, reading)}</p>
+  <blockquote>
+    {plea(day, reading)} " "
+    <cite class.smudged={day == :monday}>"— " <Name person={stranger}/> ", {years}"</cite>
+  </blockquote>
+}
+
+// Both readings share one button, so that it keeps the focus. The other reading's words take up
+// their room unseen, so that it keeps its place too.
 view Smudge() {
   other = if game.reading == :as_1963 { Reading.as_1968 } else { :as_1963 }
 
+  <div class="readings">
+    <div><Arrival day={:monday} reading={game.reading}/></div>
+    <div class="unread"><Arrival day={:monday} reading={other}/></div>
+  </div>
   <p class="smudge">"The last figure is smudged. It could be 1963 or 1968."</p>
   <footer>
-    <button class="small" on.click={game.play(:read_year(other), event)}>
+    <button class="year small" on.click={game.play(:read_year(other), event)}>
       "Read it as {other.year}"
     </button>
     <small>"Any part that no longer suits him goes back."</small>
