@@ -221,6 +221,20 @@ test "a double click gives a part once" {
   expect tab.texts(css(".tally")) == ["Felix needs 2 more"]
 }
 
+test "a button that's beside its telling stays put when the part is given, however it's retold" {
+  set_time_limit(120s)
+  tab = open_monday()
+  tab.resize(each(700, 932, 1280), 800)
+  for part in Part.all.filter(it => tab.count(css("#part-{it.name} button")) == 1) {
+    button = css("#part-{part.name} button")
+    tab.focus(button)
+    before = tab.bounding_box(button)
+    tab.press("enter")
+    expect tab.count(css(".retold")) == 1 and tab.bounding_box(button) == before
+    tab.press("enter")
+  }
+}
+
 // On a short phone, Turn away comes up under Think again. A click's `detail` is its count.
 test "a slow double click on Think again doesn't throw away the offer" {
   tab = open_monday()
