@@ -119,7 +119,8 @@ These things are only tested:
   photograph and snapshots, and his seat. That the year's button keeps the focus, and stays in view
   in four sizes of window.
 - That the year's button stays under the mouse when it's pressed, in ten widths of window and at the
-  foot of the page, even when parts go back.
+  foot of the page, even when parts go back. So does a gift's button in the album, where it's beside
+  its telling. In a narrow window it's below the telling, and moves with it.
 - That with 1963 every move does what it did before the year was smudged. Eight runs of 300 random
   moves are compared with what the older rules made of them.
 - That each move's button makes the move that it names, on the week that's showing. So in an

@@ -14,6 +14,11 @@
   border-top: 1px solid var(--rule);
 }
 
+/* A retelling may be longer, so the button keeps to the top, where a second click still finds it. */
+@media (width > 37.5rem) {
+  .passage > :global(.gift) { align-self: start; margin-top: .7rem; }
+}
+
 .billing { display: flex; flex-wrap: wrap; align-items: center; gap: .1rem .6rem; margin-bottom: .2rem; }
 .role { font: 600 .82rem var(--font-sans); color: var(--faint-ink); }
 .ages { font: .78rem var(--font-sans); color: var(--faint-ink); }
