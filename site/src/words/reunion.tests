@@ -33,13 +33,30 @@ test "Otto doesn't both cycle to the reunion and park a car there" {
 const ways = ["cycled", "the van", "train", "parked", "way of getting home"]
 const hours = ["at five", "at six", "at seven", "since five"]
 
-test "no stranger's entrance settles what a scene of theirs may say otherwise" {
+test "a stranger's entrance and any two scenes of theirs never settle one thing in two ways" {
   reading = each(Reading.as_1963, :as_1968)
-  for part in Part.all {
-    for person in Person.all.filter(it => it.is_stranger and misfit(it, part, reading) is none) {
-      text = "{entrance(person)} {scene(part)}"
-      expect ways.count(way => text.contains(way)) <= 1
-      expect hours.count(hour => text.contains(hour)) <= 1
+  for person in Person.all.filter(it => it.is_stranger) {
+    parts = Part.all.filter(part => misfit(person, part, reading) is none)
+    for first in parts {
+      for second in parts {
+        text = "{entrance(person)} {scene(first)} {scene(second)}"
+        expect ways.count(way => text.contains(way)) <= 1
+        expect hours.count(hour => text.contains(hour)) <= 1
+      }
     }
   }
+}
+
+// These words say where someone sits, or whether they do, or that there are several empty chairs.
+const placings = [
+  "of the table", "the middle", "next to", "beside", "between", "opposite", "sat by", "sat at",
+  "sat with", "to sit", "seat", "of the picture", "empty places", "empty chairs",
+]
+
+// The picture has every guest at the table, in order of age, whatever parts they hold.
+test "the last chapter leaves the seating to its picture" {
+  passages = Person.all.map(person => "{entrance(person)}")
+    + Part.all.map(part => "{scene(part)}")
+    + Ending.all.map(ending => "{last_words(ending)}")
+  expect passages.filter(text => placings.any(words => text.contains(words))) == []
 }
