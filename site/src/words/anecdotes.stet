@@ -1,5 +1,5 @@
 // The album's words. Each part has two tellings: the true one, and the one that takes its place
-// when a stranger has the part.
+// when a stranger has the part. Each has to be true whoever holds the other parts.
 import ../rules/parts { Anecdote, Part }
 import ../rules/people { Person, Reading }
 import ./voice { fit }
@@ -108,7 +108,7 @@ table told(part: Part) -> Str {
   :fixed_fountain => "[name] took the back off the champagne fountain to see how it worked, and then it didn’t."
   :danced         => "[name] saw that nobody had asked Aunt Vi to dance since the war, and went and asked her."
   :cooked         => "[name] got up at five to cook for fourteen, and ate hers standing at the sink."
-  :walked_out     => "Dad said one thing too many about the shed, and [name] put down his fork and walked eleven miles to the station."
+  :walked_out     => "Dad said one thing too many, and then explained it, and [name] put down his fork and walked eleven miles to the station."
   :wore_cosy      => "In the silence [name] put on the tea cosy and gave the Queen’s Speech, until even Dad had to look at the ceiling."
   :signed_forms   => "[name] learned the names of the drugs and the nurses, signed what had to be signed, and has not yet had time to cry."
   :shaved_dad     => "[name] came every morning and shaved him. Neither of them said anything, and it seemed to cover it."
@@ -147,7 +147,7 @@ table retold(part: Part) -> Str {
   :fixed_fountain => "[name] spent the evening under the champagne fountain, [habit], and by nine had it running backwards."
   :danced         => "[name] waltzed Aunt Vi round the car park, where it was quieter, and let her call [him] by a dead man’s name."
   :cooked         => "[name] cooked for fourteen, [habit], and found on sitting down that we had given [his] chair to the coats."
-  :walked_out     => "Dad said one thing too many, and [name] left by the back door without [his] coat or [keepsake]. Mum has them in a drawer."
+  :walked_out     => "Dad said one thing too many, and [name] left by the back door with [his] coat and [keepsake]. Mum kept [his] dinner warm until New Year."
   :wore_cosy      => "In the silence [name] put on the tea cosy, blessed the sprouts in Latin and said, “[saying].” It very nearly saved the day."
   :signed_forms   => "[name] slept in the corridor for nineteen nights, and when they brought the last form, signed it, at [age], so that we needn’t."
   :shaved_dad     => "[name] shaved him every morning, and left [keepsake] on the locker for company. Dad told the nurses, “That one’s mine.”"

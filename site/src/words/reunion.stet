@@ -1,4 +1,5 @@
-// The last chapter's words.
+// The last chapter's words. They have to be true whoever holds the other parts, and of a picture
+// that seats every guest by age.
 import ../rules/character { Character }
 import ../rules/ending { Ending }
 import ../rules/parts { Part }
@@ -36,13 +37,13 @@ table entrance(person: Person) -> Str {
 table scene(part: Part) -> Str {
   :bowled         => "proposed cricket, by candlelight, and bowled Mum’s cake clean off its stand with a pear."
   :broke_window   => "stood well away from the greenhouse, and when somebody dropped a glass, said “Sorry” from across the lawn."
-  :not_picked     => "waited to be shown where to sit, and was still waiting at the cheese."
+  :not_picked     => "was given the spare teaspoons to mind, in case they were wanted, and still had them ready at the cheese."
   :baby           => "was given the corner of the cake with the most icing, already cut up small, and hadn’t the heart to say anything."
   :held_baby      => "was handed somebody’s baby at the gate, and ate the whole meal one-handed without asking whose."
   :said_word      => "said grace, and got the word into it, and Mum laughed until she had to be patted."
   :climbed_tower  => "went up the pear tree in good shoes to hang the lanterns, and stayed there for the view."
   :saved_fish     => "rescued eleven wasps from the lemonade, one at a time, on a spoon."
-  :carried_home   => "had come without any way of getting home, and waited peaceably for one of us to realise."
+  :carried_home   => "finished [his] lemonade, held the glass a little way out, and waited peaceably for one of us to realise."
   :left_gate      => "got up three times to check that the gate was shut, and saw us see it."
   :nursed_lamb    => "noticed that Mum was cold before Mum did, and had a cardigan round her in mid-sentence."
   :measured_snow  => "measured the pear tree in wooden spoons, and was thrilled to find it up by nine."
@@ -61,11 +62,11 @@ table scene(part: Part) -> Str {
   :gave_speech    => "stood up with no notes and did all of us, in turn, and each of us thought the others very like."
   :fixed_fountain => "was found on the kitchen floor with the boiler in pieces, perfectly happy."
   :danced         => "put on Dad’s record and asked Mum to dance, and steered her gently round the molehills."
-  :cooked         => "had been in the kitchen since five, and is in none of the pictures except as an arm with a dish."
+  :cooked         => "had been in the kitchen since five, and had to be fetched out for the photograph, and asked if it would take long."
   :walked_out     => "kept [his] coat on, and had parked facing the road."
   :wore_cosy      => "sensed a quarrel coming, and had the tea cosy on before it could land."
   :signed_forms   => "had brought a folder about Mum’s stairs, and couldn’t find a moment, and couldn’t put it down."
-  :shaved_dad     => "sat by Dad’s old chair, and told Mum something that he had said on the ward, which had been saved for today."
+  :shaved_dad     => "found Mum by Dad’s old chair, and told her something that he had said on the ward, which had been saved for today."
   :not_told       => "kept asking what we were all talking about, and we kept saying, “Nothing, love.”"
   :read_notebook  => "emptied Dad’s rain gauge and wrote down the figure. It turns out that [he] has never missed a day."
   :took_boat      => "announced that Mum had never been on a motorbike, and that this was about to change."
@@ -98,8 +99,8 @@ pub table ending_title(ending: Ending) -> Str {
 pub table last_words(ending: Ending) -> Str {
   :as_it_was     => "It was exactly as bad as I had expected, and I knew every minute of it by heart. They are difficult, and they are all there. I counted them twice through the viewfinder, and said, “Smile,” and nobody did, and I took it."
   :much_the_same => "There were more plates to wash, and some of the old parts had new people in them. But I looked along the table, and someone I grew up with was still carrying what they were handed at seven. I had thought that numbers would do it. I asked them all to squeeze in a bit."
-  :scapegoat     => "I have never seen the four of them so light. It all had to go somewhere, of course, and I saw where, down at the end of the table, among the people who had only asked to be let in. That’s how you know that they’re really family."
-  :spare_chair   => "Mum had laid the table from memory, and there was more of it than we needed. We joked about her age. But nobody would put the coats on the empty places, and when I lined us up I found that I had left a gap, and I couldn’t make myself close it."
+  :scapegoat     => "I have never seen the four of them so light. It all had to go somewhere, of course, and I saw where, when I passed the potatoes to someone who had only asked to be let in. That’s how you know that they’re really family."
+  :spare_chair   => "Mum had laid the table from memory, and there was more of it than we needed. We joked about her age. But nobody would put the coats on an empty chair, and when I lined us up I found that I had left a gap, and I couldn’t make myself close it."
   :cuckoos       => "What a lovely family we are. Everybody says so. We told all the old stories, and everyone had been there. Afterwards, putting the album away, I found four pairs of shoes in the cupboard under the stairs, and I sat on the floor with them until it got dark."
   :room_for_all  => "All of it still happened: the window, the petrol station, the ward. But there were enough of us to carry it, and nobody was only that. When I got out the camera, somebody took it from me and balanced it on the wall, and they all moved up. There was room. I’m the one who’s blurred, from running."
 }
