@@ -1,6 +1,7 @@
 #!/usr/bin/env python3
 """Reads the page's marks from its pixels, with forced colours."""
 
+import re
 import sys
 
 sys.dont_write_bytecode = True
@@ -47,7 +48,40 @@ def read_the_marks_and_slots(tab, scheme):
     assert all(corner for _, _, corner in ink(tab, ".slots i"))
 
 
+# Labels every element that has a background and no content, whatever it's for.
+LABEL_SWATCHES = """() => all("body :empty:not(svg *)")
+  .filter(it => it.checkVisibility() && getComputedStyle(it).backgroundColor != "rgba(0, 0, 0, 0)")
+  .map(it => it.dataset.swatch = it.outerHTML)"""
+
+BACKGROUNDS = "it => all(it).map(each => getComputedStyle(each).backgroundColor)"
+
+# The page's instructions may call something by its colour only where it keeps that colour.
+COLOUR_WORDS = r"\b(gold|yellow|blue|red|green|grey|black(?! sheep)|white|dark|pale|bright)\b"
+CALLED = {"gold": ".contents .open", "blue": ".contents .taken", "dark": ".burden"}
+
+
+def losses(tab, scheme, button):
+    """Says what forced colours take from the screen that a button leads to."""
+    set_colours(tab, "none", scheme)
+    tab.open({"morning": "monday"}, felix=["drove", "bowled"])
+    tab.click(button)
+    swatches = tab.run(LABEL_SWATCHES)
+    usual = {word: tab.run(BACKGROUNDS, selector) for word, selector in CALLED.items()}
+
+    set_colours(tab, "active", scheme)
+    for word in re.findall(COLOUR_WORDS, " ".join(tab.texts(".help, .aside")).lower()):
+        if word not in CALLED or tab.run(BACKGROUNDS, CALLED[word]) != usual[word]:
+            yield f"the page calls something {word}, which it isn't"
+    if not tab.texts("dialog[open]"):
+        for swatch, points in zip(swatches, ink(tab, "[data-swatch]"), strict=True):
+            if not any(points):
+                yield f"{swatch} is blank"
+
+
 with open_tab() as tab:
     tab.set_window(1280, 800)
     for scheme in ["light", "dark"]:
+        screens = ["[role=tab]", "[role=tab]:last-of-type", ".tools button"]
+        lost = {loss for button in screens for loss in losses(tab, scheme, button)}
+        assert not lost, "\n".join(sorted(lost))
         read_the_marks_and_slots(tab, scheme)
