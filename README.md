@@ -142,6 +142,9 @@ These things are only tested:
   runs off the side, and the bars cover no more of the window.
 - That every morning opens on the top of the photograph, in eight shapes of window, whether you went
   to bed, thought again or played in another tab.
+- That with forced colours, light or dark, the row of years has a dot for a part that the stranger
+  could take, a square for one that's been given away and a dash for any other. That filled slots
+  look filled, and that the instructions name no colour that has gone.
 - That choosing a year puts the focus on its story, so that Tab goes on from there, and that the
   story's top is clear of the tabs in seven widths of window.
 - Exactly who can hold each part, and at what age.

@@ -46,6 +46,9 @@ def read_the_marks_and_slots(tab, scheme):
     assert ink(tab, "[aria-label^='1980,'] i") == [SQUARE, DASH, DASH]
     assert [middle for middle, _, _ in ink(tab, ".slots i")] == [True, False, False]
     assert all(corner for _, _, corner in ink(tab, ".slots i"))
+    tab.click(".tools button")
+    legend = "years, dots are parts that they could take, and squares have been given away."
+    assert legend in tab.texts(".help")[0]
 
 
 # Labels every element that has a background and no content, whatever it's for.

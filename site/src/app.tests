@@ -31,6 +31,7 @@ test "the help opens and closes" with test_tabs {
   tab = open_tab("/")
   tab.click("How it works")
   expect tab.texts(css(".help li")).first() == "duty the responsible one"
+  expect tab.has_text(css(".help"), "gold dots are parts that they could take, and blue squares")
   expect tab.has_text(css(".help"), "ask for a part back")
   expect tab.has_text(css(".help"), "read it as 1963 or 1968")
   tab.click("Close")

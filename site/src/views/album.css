@@ -33,6 +33,13 @@
 .contents .open { background: var(--gold); }
 .contents .taken { border-radius: 0; background: #8fb0ff; }
 
+/* With forced colours, its shape tells: a dot if it's open, a square if it's taken, or else a dash. */
+@media (forced-colors: active) {
+  .contents .open { background: ButtonText; }
+  .contents .taken { border: .0625rem solid; background: none; }
+  .contents i:not(.open, .taken) { border-radius: 0; background: ButtonText; clip-path: inset(33% 0); }
+}
+
 /* A rewritten passage is in fresh ballpoint, and appears as if it were being written. */
 .retold .telling { color: var(--ballpoint); font-style: italic; animation: write .9s ease-out; }
 .retold del { color: var(--faint-ink); font-style: normal; }

@@ -3,3 +3,7 @@
 h2 { font-size: 1.6rem; outline: none; }
 ul { margin: 0; padding: 0; columns: 12rem 2; list-style: none; }
 li { margin: 0; padding-bottom: .25rem; break-inside: avoid; }
+
+@media (forced-colors: active) {
+  .colour { display: none; }
+}

@@ -16,7 +16,9 @@ pub view Help(on.close) {
       </p>
       <p>
         "A part has to suit their age that year, and they can have only one in each story. "
-        "In the row of years, gold dots are parts that they could take, and blue ones have been given away."
+        "In the row of years, " <span class="colour">"gold "</span>
+        "dots are parts that they could take, and " <span class="colour">"blue "</span>
+        "squares have been given away."
       </p>
       <p>
         "Felix’s year is smudged. On Monday morning you can read it as 1963 or 1968, as often as you "

@@ -1,6 +1,8 @@
 .name { font-weight: 700; font-style: normal; }
 
+/* The cards say that dark labels are burdens, so a label keeps its own colours. */
 .streak {
+  forced-color-adjust: none;
   display: inline-flex;
   align-items: center;
   gap: .3em;

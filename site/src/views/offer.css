@@ -23,6 +23,10 @@
 .hint { color: var(--faint-ink); font-size: .9rem; }
 .choices { display: flex; flex: none; gap: .5rem; }
 
+@media (forced-colors: active) {
+  .slots .filled { background: CanvasText; }
+}
+
 @media (max-width: 56.25rem) {
   .answer { flex-wrap: wrap; justify-content: space-between; gap: .35rem .5rem; padding: .5rem .75rem; }
   .outlook { flex-basis: 100%; order: -1; }
