@@ -151,7 +151,7 @@ These things are only tested:
 - The order of the seats, and that nobody has two.
 - That each telling names the right person and leaves no blank, and that the diary, the sketches and
   each guest's conduct follow from the parts.
-- That no telling harks back to another story or leaves its holder's things with somebody else, that
+- That no telling harks back to an earlier story or leaves its holder's things with someone else, that
   a stranger's scenes agree on how and when they came, and that the last chapter doesn't say where
   anyone sits. These tests look for likely words, so a clash in other words would get past them.
 - That all six endings can be reached.

@@ -117,7 +117,8 @@ h1, h2, h3 { font-weight: 400; letter-spacing: 0; }
   :root { scroll-padding-bottom: 12rem; }
 }
 
-/* Pinned bars would fill a window this small, so they scroll with the page. */
+/* Pinned bars would fill a window this small, so they scroll with the page. Isolation keeps the
+   answer bar in front of the foot of Monday's column. */
 @media (width < 20rem) and (max-height: 32rem), (max-width: 37.5rem) and (max-height: 22rem), (max-height: 16rem) {
   :root { scroll-padding-bottom: 0; }
   .room { padding-bottom: 0; }
