@@ -2,7 +2,7 @@
 import test_tabs { BrowserTab, css, open_tab }
 import ./rules/plays { play_to }
 import ./rules/week { Day }
-import ./steps { expect_in_plain_view, open_week, ring, save_unheard, welcome }
+import ./steps { expect_in_plain_view, open_week, pass_days, ring, save_unheard, welcome }
 
 with test_tabs
 
@@ -65,4 +65,24 @@ test "any morning opens on the top of the photograph, in any window, wherever yo
   expect masthead.y == 0.0 and photograph.y > masthead.height
   expect photograph.y + 40.0 < min(F64(height), tab.bounding_box(css(".answer")).y)
   expect tab.is_focused(css("#diary")) == (waking != :bed_in_other_tab)
+}
+
+fn is_at_top(tab: BrowserTab) -> Bool { tab.bounding_box(css(".masthead")).y == 0.0 }
+
+test "the reunion opens at the top of the page with the focus, and so does the week after it" {
+  set_time_limit(120s)
+  tab = open_tab("/")
+  tab.resize(1280, 800)
+  pass_days(tab, 6)
+  tab.scroll_by(css("html"), 0.0, 2000.0)
+  tab.focus("Go to bed")
+  expect not is_at_top(tab)
+  tab.press("enter")
+  expect tab.is_focused(css(".reunion")) and is_at_top(tab)
+
+  tab.focus("Live the week again")
+  expect not is_at_top(tab)
+  tab.press("enter")
+  expect tab.has_text(css(".diary"), "Mum turns seventy in a week")
+  expect tab.is_focused(css(".diary")) and is_at_top(tab)
 }

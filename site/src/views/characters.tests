@@ -41,3 +41,15 @@ test "a sibling's card grows vague, and then blank" {
   tab.click("Give to Gus: the one who took the boat")
   expect tab.count(css("#character-ruth")) == 0 and tab.has_text(css(".gone"), "“Ruth”")
 }
+
+// The button goes with its part to the stranger's card.
+test "giving a part by keyboard leaves the focus on its old card, and Tab goes on from there" {
+  tab = open_monday()
+  tab.resize(1280, 800)
+  tab.click("Characters")
+  tab.press_in("Give to Felix: the one who drove", "enter")
+  expect tab.texts(css(".tally")) == ["Felix needs 2 more"]
+  expect tab.is_focused(css("#character-ruth"))
+  tab.press("tab")
+  expect tab.is_focused("Give to Felix: the one who held the baby")
+}

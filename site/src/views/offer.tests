@@ -104,6 +104,17 @@ test "the bar says what the gifts will make of everyone" {
   ]
 }
 
+test "the bar has a filled slot for each part, even beyond those that were asked for" {
+  tab = open_monday()
+  press_parts(tab, [:bowled, :climbed_tower, :drove, :lit_fuse, :cooked])
+  expect tab.count(css(".slots i")) == 5 and tab.count(css(".slots .filled")) == 5
+  expect tab.texts(css(".news li")) == [
+    "Ruth is still the responsible one, with 5 parts left.",
+    "Danny is still the black sheep, with 8 parts left.",
+    "Felix becomes the responsible one.",
+  ]
+}
+
 test "a part that can't be given says why" {
   tab = open_monday()
   press_parts(tab, [:bowled, :drove, :cooked])

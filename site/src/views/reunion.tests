@@ -4,7 +4,7 @@ import ../rules/ending { Ending }
 import ../rules/people { Person, siblings }
 import ../rules/plays { play_at_random, play_leaving, play_to, play_welcoming }
 import ../rules/week { Day, Week }
-import ../steps { open_week, play_week, seated }
+import ../steps { open_monday, open_week, pass_days, play_week, seated, welcome }
 import ../words/manners { streak_name }
 import ../words/voice { names }
 
@@ -39,6 +39,18 @@ test "each guest's manner and conduct follow from the parts they now hold" {
   expect tab.attribute(css(".diner[data-person=ruth]"), "data-manner") == "daring"
   expect not tab.has_text(css(".echoes"), "harmonica")
   expect tab.count(css(".party .you")) == 1 and tab.has_text(css(".last-words"), "There was room.")
+}
+
+test "a second scene that also comes from a burden is no contrast to the first" {
+  tab = open_monday()
+  welcome(tab, [:broke_window, :cooked, :signed_forms])
+  pass_days(tab, 5)
+  tab.click("Go to bed")
+  guest = css("#guest-felix")
+  expect tab.texts(css("#guest-felix h3")) == ["Felix, the responsible one"]
+  expect tab.texts(css("#guest-felix .because")) == ["duty in 2 of 3 parts"]
+  expect tab.has_text(guest, "Besides that, he stood well away from the greenhouse")
+  expect not tab.has_text(guest, "And yet")
 }
 
 test "a sibling who has vanished leaves an empty chair" {

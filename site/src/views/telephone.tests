@@ -282,6 +282,29 @@ test "Ruth comes back with one part, and has a seat on Sunday" {
   expect tab.texts(css(".chapter h2")) == ["More of Us, Much the Same"]
 }
 
+test "Kit comes back for nothing, and goes again when the call is taken back" {
+  tab = open_monday()
+  turn_away(tab, 1)
+  welcome(tab, Part.all.filter(part => part.sibling == :kit))
+  pass_days(tab, 1)
+  ask_for(tab, :sang)
+  expect tab.texts(css(".choice .what")) == [
+    "Nothing in exchange", "the one who was left behind", "the one who ran for help",
+    "the one who read the notebook", "the one who took the boat", "the one who kept a spoonful",
+  ]
+
+  tab.click("Nothing in exchange")
+  expect tab.texts(css(".call blockquote"))[0].starts_with("For NOTHING?")
+  expect tab.texts(css(".homecoming"))
+    == ["The telephone rang again at once, and it was Kit, to ask how long you give an egg."]
+  expect heard(tab)
+    == ["Kit comes back as the clown, with 1 part.", "Nell is still the pet, with 8 parts."]
+  (kit, shoes) = (css(".sitter[data-person=kit]"), css(".empty-shoes[data-person=kit]"))
+  expect tab.count(kit) == 1 and tab.count(shoes) == 0
+  tab.click("Take back the call")
+  expect tab.count(kit) == 0 and tab.count(shoes) == 1
+}
+
 test "a call makes room for Iris, who then can't spare every part" {
   tab = open_monday()
   welcome(tab, [:saved_fish, :found_comet, :gave_speech])
