@@ -1,9 +1,15 @@
 // Ways through the week, one of them to each ending, for the tests of the rules and of the page.
+import json
 import random
 import ./ending { Ending }
 import ./parts { Part }
 import ./people { Person, Reading }
+import ./record { record_of }
 import ./week { Day, Hour, Week }
+
+// Every hour of the week, in order.
+pub const hours: List<Hour> =
+  [Hour.prologue] + Day.all.flat_map(day => [Hour.morning(day), :evening(day)]) + [Hour.reunion]
 
 // The parts to give on a day. With none, that day's stranger is turned away.
 pub table gifts(ending: Ending, day: Day) -> List<Part> {
@@ -161,4 +167,25 @@ pub fn play_at_random(
 
   if week.hour != until { week.sleep() }
   week
+}
+
+// Folds some more text into a running sum.
+pub fn checksum(so_far: Int, text: Str) -> Int {
+  var sum = so_far
+  for byte in text.bytes { sum = (sum * 31 + Int(byte)) % 1_000_003 }
+  sum
+}
+
+// Some tests choose a seed for the week that it gives.
+test "each seed gives the week that it always has, at every hour" {
+  var sum = 0
+  for seed in 0..40 {
+    (calls, reading) = (seed % 2 == 0, Reading.all[seed / 2 % 2])
+    for hour in hours {
+      week = play_at_random(u32(seed), hour, calls: calls, reading: reading)
+      sum = checksum(sum, json.encode(record_of(week)))
+    }
+  }
+
+  expect sum == 386891
 }

@@ -1,7 +1,7 @@
 import random
 import ./ending { Ending }
 import ./parts { misfit }
-import ./plays { play_at_random, play_to }
+import ./plays { checksum, play_at_random, play_to }
 
 fn monday_with(gifts: [Part]) -> Week {
   var week = Week()
@@ -128,9 +128,7 @@ fn fingerprint(seed: Int) -> Int {
     })
 
     holders = Part.all.map(it => "{week.cast.holder(it).name}").join(" ")
-    for byte in "{json.encode(week.hour)} {holders}".bytes {
-      sum = (sum * 31 + Int(byte)) % 1_000_003
-    }
+    sum = checksum(sum, "{json.encode(week.hour)} {holders}")
   }
 
   sum
