@@ -3,7 +3,7 @@ import ./model { born_in, expect_age, expect_drawn, held_by, manner_of, solidity
 import ./rules/character { family }
 import ./rules/parts { Anecdote, Part }
 import ./rules/people { Person }
-import ./rules/plays { play_at_random, play_crowded, play_leaving, play_to }
+import ./rules/plays { monday_with, play_at_random, play_crowded, play_leaving }
 import ./rules/week { Day, Hour, Week }
 import ./steps { expect_in_plain_view, open_monday, open_week, play_week, press_parts }
 import ./words/anecdotes { role, telling }
@@ -96,7 +96,7 @@ fn choose_year(tab: BrowserTab, anecdote: Anecdote) {
 // In the crowded week most stories have no button, and none has after 1984.
 test "any year takes the focus to its story, and Tab to the next button from there" with test_tabs {
   set_time_limit(120s)
-  week = each(play_to(:as_it_was, until: :morning(:monday)), play_crowded())
+  week = each(monday_with([]), play_crowded())
   day = week.asking() else panic("it's a morning")
   tab = open_week(week)
   for anecdote in Anecdote.all {
@@ -214,10 +214,7 @@ test "the photograph, album and cards show a sibling with any number of parts" w
 }
 
 test "the photograph, album and cards show a stranger trying on their first parts" with test_tabs {
-  var week = Week()
-  week.sleep()
-  for part in [Part.drove, :lit_fuse, :danced][..each(0..=3)] { week.give(part) }
-  expect_desk(week)
+  expect_desk(monday_with([Part.drove, :lit_fuse, :danced][..each(0..=3)]))
 }
 
 test "the photograph, album and cards follow a random week, morning and night" with test_tabs {

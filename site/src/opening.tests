@@ -1,6 +1,6 @@
 // What's in view when a morning opens.
 import test_tabs { BrowserTab, css, open_tab }
-import ./rules/plays { play_to }
+import ./rules/plays { felix_three, play_to }
 import ./rules/week { Day }
 import ./steps { expect_in_plain_view, open_week, pass_days, ring, save_unheard, welcome }
 
@@ -25,7 +25,7 @@ test "in a wide, short window, Monday and Wednesday open with the whole photogra
   tab.click("Go to bed")
   expect_whole_photograph(tab, "felix", height)
 
-  welcome(tab, [:broke_window, :drove, :cooked])
+  welcome(tab, felix_three)
   tab.click("Go to bed")
   tab.click("Turn her away")
   ring(tab, :drove, :held_baby)

@@ -3,7 +3,7 @@ import test_tabs { BrowserTab, css, open_tab }
 import ./model { expect_age }
 import ./rules/parts { Part }
 import ./rules/people { Person }
-import ./rules/plays { play_to }
+import ./rules/plays { monday_with }
 import ./steps {
   ask_for, expect_reload_changes_nothing, open_monday, open_save, pass_days, press_parts,
   save_unheard, seated, welcome,
@@ -147,7 +147,7 @@ test "the year shows in another tab, and either tab can change it" {
 
 test "a tab that missed the change of year only catches up, whatever is pressed" {
   tab = open_monday()
-  var newer = play_to(:as_it_was, until: :morning(:monday))
+  var newer = monday_with([])
   newer.read_year(:as_1968)
   save_unheard(tab, newer)
   expect note_says(tab, 1963)

@@ -2,17 +2,13 @@
 import test_tabs { BrowserTab, css }
 import ./rules/parts { Part }
 import ./rules/people { Person }
-import ./rules/plays { play_night }
+import ./rules/plays { play_giving }
 import ./steps { open_week, seated }
 
 with test_tabs
 
 // Each morning's stranger gets the next list of parts, or is turned away.
-fn open_reunion(given: [List<Part>]) -> BrowserTab {
-  var week = play_night(:saturday, given)
-  week.sleep()
-  open_week(week)
-}
+fn open_reunion(given: [List<Part>]) -> BrowserTab { open_week(play_giving(given, :reunion)) }
 
 test "when Felix lit the fuse, Danny doesn't walk out over the shed" {
   tab = open_reunion([[:lit_fuse, :drove, :signed_forms]])

@@ -1,10 +1,7 @@
 import ../model { held_by, possible_calls }
 import ./people { Reading }
-import ./plays { play_at_random, play_night }
+import ./plays { felix_four, felix_three, play_at_random, play_giving, tuesday_night }
 import ./week { Day, Hour, Week }
-
-const three: List<Part> = [:broke_window, :drove, :cooked]
-const four: List<Part> = [:broke_window, :drove, :lit_fuse, :cooked]
 
 fn rung(week: Week, call: Call) -> Week {
   var after = copy week
@@ -13,20 +10,20 @@ fn rung(week: Week, call: Call) -> Week {
 }
 
 test "a part comes back for nothing only from a stranger with one to spare" {
-  after = rung(play_night(:tuesday, [four]), Call { part: :drove })
+  after = rung(play_giving([felix_four], :evening(:tuesday)), Call { part: :drove })
   expect after.cast.holder(:drove) == :ruth and after.cast.share(:felix) == 3
-  night = play_night(:tuesday, [three])
+  night = tuesday_night()
   expect rung(night, Call { part: :drove }) == night
 }
 
 test "an exchange may be in the story that the stranger is leaving" {
-  after = rung(play_night(:tuesday, [three]), Call { part: :broke_window, exchange: :bowled })
+  after = rung(tuesday_night(), Call { part: :broke_window, exchange: :bowled })
   expect after.cast.parts_of(:felix) == [Part.bowled, :drove, :cooked]
   expect after.cast.holder(:broke_window) == :danny
 }
 
 test "a call that breaks a rule moves nothing" {
-  night = play_night(:tuesday, [four, [:baby, :sang, :not_woken, :took_boat]])
+  night = play_giving([felix_four, [:baby, :sang, :not_woken, :took_boat]], :evening(:tuesday))
   call = each(
     Call { part: :bowled },                         // Ruth has it.
     Call { part: :baby, exchange: :carried_home },  // Nell only came today.
@@ -41,7 +38,7 @@ test "a call that breaks a rule moves nothing" {
 }
 
 test "there's one call a night, and going to bed makes it final" {
-  var week = rung(play_night(:tuesday, [three]), Call { part: :drove, exchange: :danced })
+  var week = rung(tuesday_night(), Call { part: :drove, exchange: :danced })
   second = Call { part: :danced, exchange: :drove }
   expect rung(week, second) == week and not week.can_call()
   week.sleep()
@@ -50,7 +47,7 @@ test "there's one call a night, and going to bed makes it final" {
   week.turn_away()
   week.take_back_call()
   expect week.cast.parts_of(:felix) == [Part.broke_window, :danced, :cooked]
-  expect rung(week, second).cast.parts_of(:felix) == three
+  expect rung(week, second).cast.parts_of(:felix) == felix_three
 }
 
 test "the calls on offer are those that the rules describe" (seed: u32, hour: Hour) {

@@ -11,6 +11,10 @@ import ./week { Day, Hour, Week }
 pub const hours: List<Hour> =
   [Hour.prologue] + Day.all.flat_map(day => [Hour.morning(day), :evening(day)]) + [Hour.reunion]
 
+// Felix's usual parts are just as many as he asks for. With a fourth, he has one to spare.
+pub const felix_three: List<Part> = [:broke_window, :drove, :cooked]
+pub const felix_four: List<Part> = [:broke_window, :drove, :lit_fuse, :cooked]
+
 // The parts to give on a day. With none, that day's stranger is turned away.
 pub table gifts(ending: Ending, day: Day) -> List<Part> {
   :much_the_same | :monday    => [:broke_window, :left_gate, :drove]
@@ -46,18 +50,47 @@ pub table gifts(ending: Ending, day: Day) -> List<Part> {
   _              | _          => []
 }
 
-pub fn play_to(ending: Ending, until: Hour = :reunion) -> Week {
+// Plays to an hour, and lets `take_turn` make its moves at each hour that it comes to. A stranger
+// who then has enough parts is welcomed, and any other is turned away.
+fn play_until(until: Hour, take_turn: fn(edit Week)) -> Week {
   var week = Week()
-  for day in Day.all {
-    if week.hour == until { return week }
-    week.sleep()
-    for part in gifts(ending, day) { week.give(part) }
-    if week.hour == until { return week }
-    if gifts(ending, day).is_empty() { week.turn_away() } else { week.welcome() }
+  for hour in hours[1..] {
+    if week.hour == until { break }
+    if week.asking() is none {
+      week.sleep()
+    } else if week.can_welcome() {
+      week.welcome()
+    } else {
+      week.turn_away()
+    }
+
+    expect week.hour == hour
+    take_turn(edit week)
   }
 
-  if week.hour != until { week.sleep() }
   week
+}
+
+// Each morning's stranger gets the next list of parts, and is turned away if it's empty or there
+// isn't one. Only a stranger who is still waiting for an answer may have too few.
+pub fn play_giving(given: [List<Part>], until: Hour) -> Week {
+  play_until(until, (edit week) => {
+    day = week.asking() else return
+    parts = given.get(Int(day)) else return
+    for part in parts { week.give(part) }
+    expect week.cast.share(day.stranger) == parts.size
+    expect week.can_welcome() or parts.is_empty() or week.hour == until
+  })
+}
+
+// Felix is trying these parts on.
+pub fn monday_with(parts: List<Part>) -> Week { play_giving([parts], :morning(:monday)) }
+
+// The first night on which a call can be made, to Felix with his usual parts.
+pub fn tuesday_night() -> Week { play_giving([felix_three], :evening(:tuesday)) }
+
+pub fn play_to(ending: Ending, until: Hour = :reunion) -> Week {
+  play_giving(Day.all.map(day => gifts(ending, day)), until)
 }
 
 table crowding_gifts(day: Day) -> List<Part> {
@@ -70,15 +103,8 @@ table crowding_gifts(day: Day) -> List<Part> {
 // Plays to a Thursday morning where these days' strangers were welcomed. All three of them leave
 // too little room for Iris.
 pub fn play_crowded(welcomed: [Day] = [:monday, :tuesday, :wednesday]) -> Week {
-  var week = Week()
-  week.sleep()
-  for day in Day.all[..3] {
-    for part in crowding_gifts(day) { week.give(part) }
-    if welcomed.has(day) { week.welcome() } else { week.turn_away() }
-    week.sleep()
-  }
-
-  week
+  given = Day.all.map(day => if welcomed.has(day) { crowding_gifts(day) } else { [] })
+  play_giving(given, :morning(:thursday))
 }
 
 // Gives today's stranger some of these parts, in order, until they have `wanted` in all.
@@ -88,58 +114,29 @@ fn give_up_to(edit week: Week, day: Day, parts: [Part], wanted: Int) {
   }
 }
 
-fn answer(edit week: Week) {
-  if week.can_welcome() { week.welcome() } else { week.turn_away() }
-}
-
 // Plays to a reunion where a sibling has exactly `left` parts.
 pub fn play_leaving(sibling: Person, left: Int) -> Week {
-  var week = Week()
-  week.sleep()
-  for day in Day.all {
+  reunion = play_until(:reunion, (edit week) => {
+    day = week.asking() else return
     spare = week.cast.share(sibling) - left
     give_up_to(edit week, day, week.cast.parts_of(sibling), spare)
     if week.cast.share(day.stranger) > 0 {
       give_up_to(edit week, day, Part.all.filter(part => part.sibling != sibling), day.asks)
     }
+  })
 
-    answer(edit week)
-    week.sleep()
-  }
-
-  expect week.cast.share(sibling) == left
-  week
+  expect reunion.cast.share(sibling) == left
+  reunion
 }
 
 // Plays to a reunion where only this day's stranger was welcomed, with just what they asked for.
-pub fn play_welcoming(chosen: Day) -> Week {
-  var week = Week()
-  week.sleep()
-  for day in Day.all {
-    if day == chosen { give_up_to(edit week, day, Part.all, day.asks) }
-    answer(edit week)
-    week.sleep()
-  }
+pub fn play_welcoming(day: Day) -> Week {
+  reunion = play_until(:reunion, (edit week) => {
+    if week.hour == :morning(day) { give_up_to(edit week, day, Part.all, day.asks) }
+  })
 
-  expect week.cast.share(chosen.stranger) == chosen.asks
-  week
-}
-
-// Plays to a day's night. Each morning's stranger gets the next list of parts, and is turned away
-// if it's empty or there isn't one.
-pub fn play_night(night: Day, given: [List<Part>], reading: Reading = :as_1963) -> Week {
-  var week = Week()
-  for at in 0..=Int(night) {
-    week.sleep()
-    if at == 0 { week.read_year(reading) }
-    parts = given.get(at) else []
-    for part in parts { week.give(part) }
-    expect week.cast.share(Day.all[at].stranger) == parts.size
-    expect week.can_welcome() or parts.is_empty()
-    answer(edit week)
-  }
-
-  week
+  expect reunion.cast.share(day.stranger) == day.asks
+  reunion
 }
 
 // Plays until an hour, giving each stranger up to a dozen parts at random. If `calls` is true, each
@@ -150,23 +147,17 @@ pub fn play_at_random(
   calls: Bool = false,
   reading: Reading = :as_1963,
 ) -> Week {
-  var week = Week(), dice = random.new(seed), parts: List<Part> = Part.all
-  for day in Day.all {
-    if week.hour == until { return week }
-    week.sleep()
-    if day == :monday { week.read_year(reading) }
-    dice.shuffle(edit parts)
-    give_up_to(edit week, day, parts, dice.below(13))
-    if week.hour == until { return week }
-    answer(edit week)
-    if calls {
+  var dice = random.new(seed), parts: List<Part> = Part.all
+  play_until(until, (edit week) => {
+    if week.asking() is some(day) {
+      if day == :monday { week.read_year(reading) }
+      dice.shuffle(edit parts)
+      give_up_to(edit week, day, parts, dice.below(13))
+    } else if calls {
       possible = Part.all.flat_map(part => week.calls_for(part))
       if not possible.is_empty() { week.ring(possible[dice.below(possible.size)]) }
     }
-  }
-
-  if week.hour != until { week.sleep() }
-  week
+  })
 }
 
 // Folds some more text into a running sum.

@@ -1,6 +1,6 @@
 import ./ending { Ending }
 import ../model { possible_calls }
-import ./plays { play_at_random, play_night, play_to }
+import ./plays { felix_three, play_at_random, play_giving, play_to }
 import ./week { Move }
 
 test "a week reads back as it was, after any moves" (days: List<(List<Part>, List<Move>)>) {
@@ -54,9 +54,7 @@ test "a week with a call each night reads back as it was" (seed: u32, hour: Hour
 }
 
 test "a call may take a part from the refused offer, and both read back" {
-  var week = play_night(:monday, [[:broke_window, :drove, :cooked]])
-  week.sleep()
-  week.give(:took_boat)
+  var week = play_giving([felix_three, [:took_boat]], :morning(:tuesday))
   morning = copy week
   week.turn_away()
   week.ring(Call { part: :drove, exchange: :took_boat })

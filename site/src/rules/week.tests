@@ -1,14 +1,7 @@
 import random
 import ./ending { Ending }
 import ./parts { misfit }
-import ./plays { checksum, play_at_random, play_to }
-
-fn monday_with(gifts: [Part]) -> Week {
-  var week = Week()
-  week.sleep()
-  for part in gifts { week.give(part) }
-  week
-}
+import ./plays { checksum, monday_with, play_at_random, play_to }
 
 test "a stranger can't be welcomed with too few parts, or slept on without an answer" {
   var week = monday_with([:drove, :cooked])

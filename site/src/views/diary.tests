@@ -2,7 +2,7 @@ import test_tabs { BrowserTab, css, open_tab, wait }
 import ../model { held_by, with_all_offered }
 import ../rules/call { Call }
 import ../rules/parts { Part }
-import ../rules/plays { play_at_random, play_night, play_to }
+import ../rules/plays { felix_three, monday_with, play_at_random, play_giving }
 import ../steps { expect_in_plain_view, open_monday, open_week, press_parts, turn_away }
 
 with test_tabs
@@ -65,8 +65,7 @@ test "the room that's foretold is the most parts that can be given" (seed: u32, 
 }
 
 test "the diary tells of the call after the welcome, until you take it back" {
-  var week =
-    play_night(:tuesday, [[:broke_window, :drove, :cooked], [:baby, :sang, :not_woken, :took_boat]])
+  var week = play_giving([felix_three, [:baby, :sang, :not_woken, :took_boat]], :evening(:tuesday))
   before = open_week(week).screen()
   week.ring(Call { part: :drove, exchange: :danced })
   tab = open_week(week)
@@ -198,12 +197,6 @@ const on_trial: List<List<Part>> = [
   [:drove, :held_baby, :climbed_tower],
 ]
 
-fn open_trying(parts: [Part]) -> BrowserTab {
-  var week = play_to(:as_it_was, until: :morning(:monday))
-  for part in parts { week.give(part) }
-  open_week(week)
-}
-
 // Pointing at the button by its name would first scroll it well clear of the bar.
 fn read_both_ways(tab: BrowserTab) {
   (button, body) = (tab.bounding_box(css(".diary button")), tab.bounding_box(css("body")))
@@ -214,7 +207,7 @@ fn read_both_ways(tab: BrowserTab) {
 
 test "the year's button stays under the pointer at any width, even right beside the bar" {
   set_time_limit(120s)
-  tab = open_trying(on_trial[each(0..on_trial.size)])
+  tab = open_week(monday_with(on_trial[each(0..on_trial.size)]))
   width = each(320, 340, 360, 390, 540, 700, 901, 1100, 1280, 1440)
   tab.resize(width, 1000)
   if width <= 900 {
@@ -227,7 +220,7 @@ test "the year's button stays under the pointer at any width, even right beside 
 
 test "the year's button stays under the pointer at the foot of the album or the cards" {
   set_time_limit(120s)
-  tab = open_trying(on_trial[each(1..on_trial.size)])
+  tab = open_week(monday_with(on_trial[each(1..on_trial.size)]))
   tab.click(each("Album", "Characters"))
   (width, height) = each((910, 460), (1040, 250), (1040, 280), (1280, 800), (1280, 2000))
   tab.resize(width, height)

@@ -1,6 +1,6 @@
 import test_tabs { BrowserTab, css }
 import ../model { held_by, with_all_offered }
-import ../rules/plays { play_at_random, play_crowded }
+import ../rules/plays { felix_three, play_at_random, play_crowded }
 import ../steps { expect_in_plain_view, opacity, open_monday, open_week, press_parts, turn_away }
 
 with test_tabs
@@ -96,7 +96,7 @@ test "in a random week, the bar asks for parts only if they can be found" {
 
 test "the bar says what the gifts will make of everyone" {
   tab = open_monday()
-  press_parts(tab, [:drove, :cooked, :broke_window])
+  press_parts(tab, felix_three)
   expect tab.texts(css(".news li")) == [
     "Ruth becomes the daredevil, with 7 parts left.",
     "Danny is still the black sheep, with 8 parts left.",
@@ -160,7 +160,7 @@ fn shares(tab: BrowserTab) -> List<Text> {
 
 test "a refused offer comes back each time you think again, until you sleep on it" {
   tab = open_monday()
-  press_parts(tab, [:drove, :cooked, :broke_window])
+  press_parts(tab, felix_three)
   tab.click("Turn him away")
   expect shares(tab) == ["9", "9", "9", "9"] and retold(tab).is_empty()
   expect tab.count(css(".sitter[data-person=felix]")) == 0

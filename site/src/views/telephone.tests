@@ -1,7 +1,7 @@
 import test_tabs { BrowserTab, css, open_tab }
 import ../model { held_by, possible_calls }
 import ../rules/people { Reading }
-import ../rules/plays { play_at_random, play_night, play_to }
+import ../rules/plays { felix_four, felix_three, play_at_random, play_giving, play_to, tuesday_night }
 import ../rules/week { Day, Week }
 import ../steps {
   ask_for, expect_in_plain_view, expect_reload_changes_nothing, opacity, open_monday, open_save,
@@ -10,10 +10,6 @@ import ../steps {
 import ../words/manners { streak_name }
 
 with test_tabs
-
-const felix_three: List<Part> = [:broke_window, :drove, :cooked]
-
-fn tuesday_night() -> Week { play_night(:tuesday, [felix_three]) }
 
 test "a part can be asked for from its card" {
   tab = open_week(tuesday_night())
@@ -130,8 +126,8 @@ test "a choice in an out-of-date tab only brings it up to date" {
   called.ring(Call { part: :cooked, exchange: :took_boat })
   newer = [
     called,
-    play_night(:wednesday, [[:broke_window, :drove, :cooked]]),
-    play_night(:tuesday, [[:bowled, :drove, :cooked]]),
+    play_giving([felix_three], :evening(:wednesday)),
+    play_giving([[:bowled, :drove, :cooked]], :evening(:tuesday)),
   ][each(0..3)]
   tab = open_week(tuesday_night())
   save_unheard(tab, newer)
@@ -185,7 +181,7 @@ test "when nobody can spare anything, the diary offers no call" {
     ],
   ]
 
-  tab = open_week(play_night(:saturday, given))
+  tab = open_week(play_giving(given, :evening(:saturday)))
   expect tab.count(css(".excuse")) == 25 and tab.count(css(".ask, .telephone")) == 0
 }
 
@@ -215,15 +211,14 @@ fn has_room_in(tab: BrowserTab, stories: Int) -> Bool {
 }
 
 test "Felix gives up a part for nothing, and the call is taken back" {
-  four: List<Part> = [:broke_window, :drove, :lit_fuse, :cooked]
   tab = open_monday()
-  welcome(tab, four)
+  welcome(tab, felix_four)
   expect tab.count(css(".ask, .excuse, .telephone")) == 0
   expect tab.texts(css(".forecast"))
     == ["Somebody born in 1973 is coming tomorrow, and needs 4 parts. There is room in 11 stories."]
   pass_days(tab, 1)
   night = tab.screen()
-  expect askable(tab) == roles(four) and has_room_in(tab, 9)
+  expect askable(tab) == roles(felix_four) and has_room_in(tab, 9)
   expect tab.has_text(css(".telephone"), "I could make one call tonight")
 
   ring(tab, :drove, none)
@@ -408,7 +403,7 @@ test "on a desk, the choices' years, kinds and holders are in three columns" {
 test "a choice says that it's Kit's last part, and not when he has two" {
   kept = each<List<Part>>([:wore_cosy], [:baby, :wore_cosy])
   nell = Part.all.filter(part => part.sibling == :kit and not kept.has(part))
-  tab = open_week(play_night(:tuesday, [felix_three, nell]))
+  tab = open_week(play_giving([felix_three, nell], :evening(:tuesday)))
   ask_for(tab, :cooked)
   mark = if kept.size == 1 { ", his last" } else { "" }
   expect tab.texts(css(".choice")).has("the one who wore the tea cosy 1992 mischief from Kit{mark}")
@@ -470,7 +465,7 @@ test "a save from before calls opens, and a call that's edited to break a rule i
   tab.store(:local, slot_name, saved.replace(call, call + `,"exchange":"baby"`))
   tab.reload()
   expect tab.screen() == night and tab.texts(css("#part-baby .name")) == ["Kit"]
-  expect parts_shown(tab, "Felix") == [Part.broke_window, :drove, :lit_fuse, :cooked]
+  expect parts_shown(tab, "Felix") == felix_four
   pass_days(tab, 4)
   tab.click("Go to bed")
   expect tab.texts(css(".found")) == ["Just As It Was", "More of Us, Much the Same"]
