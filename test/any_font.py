@@ -5,9 +5,8 @@ smaller in proportion. Every button can be scrolled clear, and the bars cover no
 import sys
 
 sys.dont_write_bytecode = True
-from chromium import USUAL_FONT, open_tab
+from chromium import FOUR_GIFTS, USUAL_FONT, open_tab
 
-FELIX = ["not_picked", "lit_fuse", "signed_forms", "wore_cosy"]
 TUESDAY_NIGHT = {"evening": "tuesday"}
 
 # Each has a saved week, and the button that leads on from it.
@@ -15,12 +14,12 @@ SCREENS = {
     "the prologue": ("prologue", [], None),
     "the help": ("prologue", [], ".tools button"),
     "a morning": ({"morning": "monday"}, [], None),
-    "five people's news": ({"morning": "monday"}, FELIX, None),
-    "the cards": ({"morning": "monday"}, FELIX, "[role=tab]:last-of-type"),
-    "a night": (TUESDAY_NIGHT, FELIX, None),
-    "a call's choices": (TUESDAY_NIGHT, FELIX, ".ask"),
-    "starting over": (TUESDAY_NIGHT, FELIX, ".tools button:last-child"),
-    "the reunion": ("reunion", FELIX, None),
+    "five people's news": ({"morning": "monday"}, FOUR_GIFTS, None),
+    "the cards": ({"morning": "monday"}, FOUR_GIFTS, "[role=tab]:last-of-type"),
+    "a night": (TUESDAY_NIGHT, FOUR_GIFTS, None),
+    "a call's choices": (TUESDAY_NIGHT, FOUR_GIFTS, ".ask"),
+    "starting over": (TUESDAY_NIGHT, FOUR_GIFTS, ".tools button:last-child"),
+    "the reunion": ("reunion", FOUR_GIFTS, None),
 }
 
 # These are for the usual font, and lie on both sides of each change of layout.

@@ -14,6 +14,9 @@ import time
 USUAL_FONT = 16
 SLOT = "room-in-the-photograph"
 
+# Felix has a part from each sibling, which puts five people in the bar's news.
+FOUR_GIFTS = ["not_picked", "lit_fuse", "signed_forms", "wore_cosy"]
+
 # The page's own scripts don't see these.
 HELPERS = """
 const all = selector => [...document.querySelectorAll(selector)];

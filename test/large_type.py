@@ -4,14 +4,11 @@
 import sys
 
 sys.dont_write_bytecode = True
-from chromium import open_tab
+from chromium import FOUR_GIFTS, open_tab
 
 MONDAY = {"morning": "monday"}
 TURN_AWAY, WELCOME, BED = ".choices button", ".choices .primary", ".diary .primary"
 YEAR, THINK_AGAIN = ".diary button", ".diary button:not(.primary)"
-
-# These put five people in the bar's news.
-FOUR_GIFTS = ["not_picked", "lit_fuse", "signed_forms", "wore_cosy"]
 
 
 def can_reach(tab, selector):

@@ -5,7 +5,9 @@ import ./rules/parts { Anecdote, Part }
 import ./rules/people { Person }
 import ./rules/plays { monday_with, play_at_random, play_crowded, play_leaving }
 import ./rules/week { Day, Hour, Week }
-import ./steps { expect_in_plain_view, open_monday, open_week, play_week, press_parts }
+import ./steps {
+  expect_in_plain_view, open_monday, open_week, play_week, press_parts, turn_away_button,
+}
 import ./words/anecdotes { role, telling }
 import ./words/manners { epithet, sketch }
 
@@ -107,7 +109,7 @@ test "any year takes the focus to its story, and Tab to the next button from the
       part.anecdote.year >= anecdote.year and week.cast.obstacle(part, day.stranger) is none
     })
 
-    button = next.map(part => "#part-{part.name} button") else ".choices button:first-child"
+    button = next.map(part => "#part-{part.name} button") else turn_away_button
     expect tab.is_focused(css(button))
   }
 }

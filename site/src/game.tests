@@ -3,7 +3,8 @@ import test_tabs { css, open_tab, role, wait }
 import ./rules/plays { play_at_random, play_to }
 import ./rules/week { Day, Hour }
 import ./steps {
-  open_monday, open_save, open_week, play_week, press_parts, save_unheard, slot_name, turn_away,
+  open_monday, open_save, open_week, pass_until, play_week, press_parts, save_unheard, slot_name,
+  turn_away_button, welcome_button,
 }
 
 with test_tabs
@@ -58,8 +59,8 @@ test "a press in an out-of-date tab changes nothing, and brings the tab up to da
     (Hour.prologue, ".diary .primary"),
     (Hour.morning(:monday), "#part-drove button"),
     (Hour.morning(:monday), ".diary button"),
-    (Hour.morning(:monday), ".choices button:first-child"),
-    (Hour.morning(:monday), ".choices .primary"),
+    (Hour.morning(:monday), turn_away_button),
+    (Hour.morning(:monday), welcome_button),
     (Hour.evening(:monday), ".diary .primary"),
     (Hour.evening(:monday), ".diary button:not(.primary)"),
     (Hour.reunion, ".endings button"),
@@ -202,6 +203,6 @@ test "a refusal that was saved before offers were kept reopens with no parts" {
   expect tab.is_visible("Monday night") and tab.count(role(:alert)) == 0
   tab.click("Think again")
   expect tab.texts(css(".tally")) == ["Felix needs 3 parts"]
-  turn_away(tab, 6)
+  pass_until(tab, :reunion)
   expect tab.texts(css(".found")) == ["Just As It Was", "A Lovely Family"]
 }

@@ -2,7 +2,7 @@
 import test_tabs { BrowserTab, css, open_tab }
 import ./rules/plays { felix_three, play_to }
 import ./rules/week { Day }
-import ./steps { expect_in_plain_view, open_week, pass_days, ring, save_unheard, welcome }
+import ./steps { expect_in_plain_view, open_week, pass_until, ring, save_unheard, welcome }
 
 with test_tabs
 
@@ -73,7 +73,7 @@ test "the reunion opens at the top of the page with the focus, and so does the w
   set_time_limit(120s)
   tab = open_tab("/")
   tab.resize(1280, 800)
-  pass_days(tab, 6)
+  pass_until(tab, :evening(:saturday))
   tab.scroll_by(css("html"), 0.0, 2000.0)
   tab.focus("Go to bed")
   expect not is_at_top(tab)

@@ -5,8 +5,8 @@ import ./rules/parts { Part }
 import ./rules/people { Person }
 import ./rules/plays { monday_with }
 import ./steps {
-  ask_for, expect_reload_changes_nothing, open_monday, open_save, pass_days, press_parts,
-  save_unheard, seated, welcome,
+  ask_for, expect_reload_changes_nothing, open_monday, open_save, pass_until, press_parts,
+  save_unheard, seated, turn_away, welcome,
 }
 
 with test_tabs
@@ -73,7 +73,7 @@ test "the Felix of 1968 frees Josie, and then his year can't be read again" {
     expect year_buttons(tab) == 0
     tab.click("Go to bed")
     expect year_buttons(tab) == 0
-    tab.click(css(".choices button:first-child"))
+    turn_away(tab)
   }
 }
 
@@ -165,7 +165,6 @@ test "a save from before the smudge opens with 1963, and keeps its ending" {
   expect tab.has_text(css("#part-drove"), "drove, at 17")
   tab.click("Characters")
   expect tab.texts(css("#character-felix .eyebrow")) == ["Born 1963 · 3 parts"]
-  pass_days(tab, 4)
-  tab.click("Go to bed")
+  pass_until(tab, :reunion)
   expect tab.texts(css(".found")) == ["More of Us, Much the Same", "A Lovely Family"]
 }

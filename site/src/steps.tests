@@ -4,9 +4,9 @@ import test_tabs { BrowserTab, css, open_blank_tab, open_tab }
 import ./rules/ending { Ending }
 import ./rules/parts { Part }
 import ./rules/people { Person }
-import ./rules/plays { gifts }
+import ./rules/plays { gifts, hours }
 import ./rules/record { record_of }
-import ./rules/week { Day, Week }
+import ./rules/week { Day, Hour, Week }
 import ./words/anecdotes { role }
 
 pub const slot_name = "room-in-the-photograph"
@@ -39,23 +39,39 @@ pub fn press_parts(tab: BrowserTab, parts: [Part]) {
   for part in parts { tab.click(css("#part-{part.name} button")) }
 }
 
-pub fn turn_away(tab: BrowserTab, days: Int) {
-  for _ in 0..days {
-    tab.click(css(".choices button:first-child"))
-    tab.click("Go to bed")
-  }
-}
+// The bar's buttons, whose labels change with the stranger.
+pub const turn_away_button = ".choices button:first-child"
+pub const welcome_button = ".choices .primary"
 
-// Goes to bed, and turns away this many strangers, which ends on the night of the last.
-pub fn pass_days(tab: BrowserTab, days: Int) {
-  tab.click("Go to bed")
-  turn_away(tab, days - 1)
-  tab.click(css(".choices button:first-child"))
-}
+pub fn turn_away(tab: BrowserTab) { tab.click(css(turn_away_button)) }
 
 pub fn welcome(tab: BrowserTab, parts: [Part]) {
   press_parts(tab, parts)
-  tab.click(css(".choices .primary"))
+  tab.click(css(welcome_button))
+}
+
+// Reads the hour from the diary's dateline, or the reunion's.
+fn hour_shown(tab: BrowserTab) -> Hour {
+  dateline = tab.texts(css(".diary .eyebrow, .chapter .eyebrow")).join("")
+  shown = hours.first_where(hour => match hour {
+    :prologue => dateline == "Sunday night, 2003"
+    :morning(day) => dateline == "{day.called} morning"
+    :evening(day) => dateline == "{day.called} night"
+    :reunion => dateline == "Sunday · The last chapter"
+  })
+
+  shown else panic("the page says what hour it is")
+}
+
+// Turns away each morning's stranger and goes to bed each night, until this hour.
+pub fn pass_until(tab: BrowserTab, until: Hour) {
+  (some(from), some(to)) =
+    (hours.find(hour_shown(tab)), hours.find(until)) else panic("every hour is listed")
+  for hour in hours[from..to] {
+    if hour is :morning(_) { turn_away(tab) } else { tab.click("Go to bed") }
+  }
+
+  expect hour_shown(tab) == until
 }
 
 pub fn ask_for(tab: BrowserTab, part: Part) { tab.click("Ask for it back: {role(part)}") }
@@ -100,13 +116,8 @@ pub fn seated(tab: BrowserTab) -> List<Person> {
 pub fn play_week(tab: BrowserTab, ending: Ending) {
   tab.click("Go to bed")
   for day in Day.all {
-    if gifts(ending, day).is_empty() {
-      turn_away(tab, 1)
-      continue
-    }
-
-    press_parts(tab, gifts(ending, day))
-    tab.click("Welcome {day.stranger.called}")
+    parts = gifts(ending, day)
+    if parts.is_empty() { turn_away(tab) } else { welcome(tab, parts) }
     tab.click("Go to bed")
   }
 }

@@ -1,11 +1,11 @@
 import test_tabs { css }
-import ../steps { open_monday, turn_away, welcome }
+import ../steps { open_monday, pass_until, welcome }
 
 with test_tabs
 
 test "Gus has his moustache only in the pictures where he's grown up" {
   tab = open_monday()
-  turn_away(tab, 2)
+  pass_until(tab, :morning(:wednesday))
   welcome(tab, [:bowled, :held_baby, :climbed_tower, :drove, :cooked])
   gus = "[data-person=gus]"
   moustache = "{gus} path[d^='M0 6q']"

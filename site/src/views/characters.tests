@@ -1,5 +1,5 @@
 import test_tabs { css, open_tab }
-import ../steps { open_monday, press_parts, turn_away }
+import ../steps { open_monday, pass_until, press_parts }
 
 with test_tabs
 
@@ -33,7 +33,7 @@ test "parts can be given from the cards, which are rewritten at once" {
 
 test "a sibling's card grows vague, and then blank" {
   tab = open_monday()
-  turn_away(tab, 2)
+  pass_until(tab, :morning(:wednesday))
   press_parts(tab, [:bowled, :held_baby, :climbed_tower, :drove, :wrote_letter, :found_comet])
   press_parts(tab, [:cooked, :signed_forms])
   tab.click("Characters")

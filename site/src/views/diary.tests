@@ -3,14 +3,14 @@ import ../model { held_by, with_all_offered }
 import ../rules/call { Call }
 import ../rules/parts { Part }
 import ../rules/plays { felix_three, monday_with, play_at_random, play_giving }
-import ../steps { expect_in_plain_view, open_monday, open_week, press_parts, turn_away }
+import ../steps { expect_in_plain_view, open_monday, open_week, pass_until, press_parts, turn_away }
 
 with test_tabs
 
 test "each morning brings its own stranger, whom the row of days then names" {
   tab = open_monday()
   expect tab.has_text(css("blockquote"), "I could have broken that window. — Felix, born 1963")
-  turn_away(tab, 3)
+  pass_until(tab, :morning(:thursday))
   expect tab.is_visible("Thursday morning") and tab.is_visible("The one in the red scarf")
   expect tab.has_text(css("blockquote"), "something in them. — Iris, 1966–1989")
   expect tab.texts(css(".tally")) == ["Iris needs 6 parts"]
@@ -37,7 +37,7 @@ test "the diary says who is coming, from Monday night to Friday night" {
   for _ in Day.all {
     tab.click("Go to bed")
     expect tab.count(css(".forecast")) == 0
-    tab.click(css(".choices button:first-child"))
+    turn_away(tab)
     foretold += tab.texts(css(".forecast"))
   }
 
@@ -142,7 +142,7 @@ test "only Monday morning's year is in doubt" {
   for _ in Day.all {
     tab.click("Go to bed")
     doubts += tab.texts(css(".smudge"))
-    tab.click(css(".choices button:first-child"))
+    turn_away(tab)
     doubts += tab.texts(css(".smudge"))
   }
 

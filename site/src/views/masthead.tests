@@ -1,5 +1,5 @@
 import test_tabs { css }
-import ../steps { open_monday, turn_away }
+import ../steps { open_monday, pass_until }
 
 with test_tabs
 
@@ -11,7 +11,7 @@ test "the row of days strikes out a stranger for as long as they're turned away"
   expect tab.texts(css(".masthead del")) == ["Felix"]
   tab.click("Think again")
   expect tab.count(css(".masthead del")) == 0
-  turn_away(tab, 1)
+  pass_until(tab, :morning(:tuesday))
   expect tab.texts(css(".masthead del")) == ["Felix"]
   expect tab.texts(css(".masthead li"))
     == ["Mon Felix", "Tue Nell", "Wed ·", "Thu ·", "Fri ·", "Sat ·", "Sun Reunion"]

@@ -1,7 +1,9 @@
 import test_tabs { BrowserTab, css }
 import ../model { held_by, with_all_offered }
 import ../rules/plays { felix_three, play_at_random, play_crowded }
-import ../steps { expect_in_plain_view, opacity, open_monday, open_week, press_parts, turn_away }
+import ../steps {
+  expect_in_plain_view, opacity, open_monday, open_week, pass_until, press_parts, turn_away,
+}
 
 with test_tabs
 
@@ -16,6 +18,18 @@ test "giving a part rewrites the story and fades the sibling, and giving it back
   tab.click("Back to Ruth: the one who drove")
   expect tab.has_text(css("#part-drove"), "So Ruth drove, at 19")
   expect opacity(tab, "ruth") == "100%"
+}
+
+test "the two answers name each morning's stranger" {
+  tab = open_monday()
+  for answers in [
+    "Turn him away, Welcome Felix", "Turn her away, Welcome Nell", "Turn him away, Welcome Gus",
+    "Turn her away, Welcome Iris", "Turn him away, Welcome Otto", "Turn her away, Welcome Vera",
+  ] {
+    expect tab.texts(css(".answer button")).join(", ") == answers
+    turn_away(tab)
+    tab.click("Go to bed")
+  }
 }
 
 test "a stranger can be welcomed only with enough parts" {
@@ -126,7 +140,7 @@ test "a part that can't be given says why" {
   expect tab.texts(css("#part-not_picked .excuse")) == ["Nell wasn’t born yet"]
   expect tab.texts(css("#part-said_word .excuse")) == ["Nell was only a baby"]
   expect tab.texts(css("#part-left_gate .excuse")) == ["Nell was 5, too young"]
-  turn_away(tab, 2)
+  pass_until(tab, :morning(:thursday))
   expect tab.texts(css("#part-walked_out .excuse")) == ["Iris died in 1989"]
 }
 
@@ -177,7 +191,7 @@ test "a refused offer comes back each time you think again, until you sleep on i
   expect tab.texts(css(".tally")) == ["Felix needs 1 more"]
   expect retold(tab) == ["the one who broke the window", "the one who drove"]
 
-  turn_away(tab, 1)
+  pass_until(tab, :morning(:tuesday))
   expect tab.texts(css(".tally")) == ["Nell needs 4 parts"] and retold(tab).is_empty()
   tab.click("Turn her away")
   tab.click("Think again")
@@ -198,7 +212,7 @@ test "starting over forgets a refused offer" {
 
 test "a sibling stays in the photograph until their last part goes, and you're warned" {
   tab = open_monday()
-  turn_away(tab, 2)
+  pass_until(tab, :morning(:wednesday))
   press_parts(tab, [:bowled, :held_baby, :climbed_tower, :drove, :wrote_letter, :found_comet])
   press_parts(tab, [:cooked, :signed_forms])
   expect opacity(tab, "ruth") == "28%" and tab.count(css(".empty-shoes")) == 0

@@ -4,7 +4,7 @@ import ../rules/ending { Ending }
 import ../rules/people { Person, siblings }
 import ../rules/plays { play_at_random, play_leaving, play_to, play_welcoming }
 import ../rules/week { Day, Week }
-import ../steps { open_monday, open_week, pass_days, play_week, seated, welcome }
+import ../steps { open_monday, open_week, pass_until, play_week, seated, welcome }
 import ../words/manners { streak_name }
 import ../words/voice { names }
 
@@ -44,8 +44,7 @@ test "each guest's manner and conduct follow from the parts they now hold" {
 test "a second scene that also comes from a burden is no contrast to the first" {
   tab = open_monday()
   welcome(tab, [:broke_window, :cooked, :signed_forms])
-  pass_days(tab, 5)
-  tab.click("Go to bed")
+  pass_until(tab, :reunion)
   guest = css("#guest-felix")
   expect tab.texts(css("#guest-felix h3")) == ["Felix, the responsible one"]
   expect tab.texts(css("#guest-felix .because")) == ["duty in 2 of 3 parts"]

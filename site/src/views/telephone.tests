@@ -1,11 +1,14 @@
 import test_tabs { BrowserTab, css, open_tab }
 import ../model { held_by, possible_calls }
 import ../rules/people { Reading }
-import ../rules/plays { felix_four, felix_three, play_at_random, play_giving, play_to, tuesday_night }
+import ../rules/plays {
+  felix_four, felix_three, play_at_random, play_giving, play_to, tuesday_night,
+}
 import ../rules/week { Day, Week }
 import ../steps {
   ask_for, expect_in_plain_view, expect_reload_changes_nothing, opacity, open_monday, open_save,
-  open_week, pass_days, press_parts, ring, save_unheard, slot_name, turn_away, welcome,
+  open_week, pass_until, press_parts, ring, save_unheard, slot_name, turn_away_button, welcome,
+  welcome_button,
 }
 import ../words/manners { streak_name }
 
@@ -216,7 +219,7 @@ test "Felix gives up a part for nothing, and the call is taken back" {
   expect tab.count(css(".ask, .excuse, .telephone")) == 0
   expect tab.texts(css(".forecast"))
     == ["Somebody born in 1973 is coming tomorrow, and needs 4 parts. There is room in 11 stories."]
-  pass_days(tab, 1)
+  pass_until(tab, :evening(:tuesday))
   night = tab.screen()
   expect askable(tab) == roles(felix_four) and has_room_in(tab, 9)
   expect tab.has_text(css(".telephone"), "I could make one call tonight")
@@ -236,7 +239,7 @@ test "Felix gives up a part for nothing, and the call is taken back" {
 test "Felix takes an exchange in the same story, and nothing moves until it's chosen" {
   tab = open_monday()
   welcome(tab, felix_three)
-  pass_days(tab, 1)
+  pass_until(tab, :evening(:tuesday))
   (night, saved) = (tab.screen(), tab.stored(:local, slot_name))
   ask_for(tab, :broke_window)
   offered = tab.texts(css(".choice .what"))
@@ -258,9 +261,9 @@ test "Felix takes an exchange in the same story, and nothing moves until it's ch
 
 test "Ruth comes back with one part, and has a seat on Sunday" {
   tab = open_monday()
-  turn_away(tab, 2)
+  pass_until(tab, :morning(:wednesday))
   welcome(tab, Part.all.filter(part => part.sibling == :ruth))
-  pass_days(tab, 1)
+  pass_until(tab, :evening(:thursday))
   expect tab.count(css(".empty-shoes")) == 1
   ring(tab, :took_boat, none)
   expect heard(tab) == [
@@ -271,17 +274,16 @@ test "Ruth comes back with one part, and has a seat on Sunday" {
   expect opacity(tab, "ruth") == "28%" and tab.count(css(".empty-shoes")) == 0
   tab.click("Characters")
   expect tab.texts(css("#character-ruth h3")) == ["Ruth, the daredevil"]
-  pass_days(tab, 2)
-  tab.click("Go to bed")
+  pass_until(tab, :reunion)
   expect tab.count(css(".diner[data-person=ruth]")) == 1 and tab.count(css(".empty-chair")) == 0
   expect tab.texts(css(".chapter h2")) == ["More of Us, Much the Same"]
 }
 
 test "Kit comes back for nothing, and goes again when the call is taken back" {
   tab = open_monday()
-  turn_away(tab, 1)
+  pass_until(tab, :morning(:tuesday))
   welcome(tab, Part.all.filter(part => part.sibling == :kit))
-  pass_days(tab, 1)
+  pass_until(tab, :evening(:wednesday))
   ask_for(tab, :sang)
   expect tab.texts(css(".choice .what")) == [
     "Nothing in exchange", "the one who was left behind", "the one who ran for help",
@@ -318,7 +320,7 @@ test "a call makes room for Iris, who then can't spare every part" {
   tab.click("Go to bed")
   expect tab.texts(css(".tally")) == ["Iris needs 6 parts"]
   welcome(tab, [:broke_window, :said_word, :left_gate, :lit_fuse, :crossed_ice, :gave_speech])
-  pass_days(tab, 1)
+  pass_until(tab, :evening(:friday))
   expect tab.texts(css("#part-said_word .excuse, #part-gave_speech .excuse"))
     == ["Iris can’t spare it", "Iris can’t spare it"]
   ask_for(tab, :broke_window)
@@ -345,7 +347,7 @@ test "thinking again undoes a call that took a part from the refused offer" {
 
 test "an exchange on the last night takes Ruth's last part" {
   tab = open_with_ruth_fading()
-  pass_days(tab, 3)
+  pass_until(tab, :evening(:saturday))
   expect tab.is_visible("Saturday night") and tab.count(css(".forecast")) == 0
   ring(tab, :lit_fuse, :took_boat)
   expect heard(tab) == [
@@ -362,7 +364,7 @@ test "an exchange on the last night takes Ruth's last part" {
 fn open_with_ruth_fading() -> BrowserTab {
   tab = open_monday()
   welcome(tab, [:broke_window, :left_gate, :lit_fuse])
-  pass_days(tab, 1)
+  pass_until(tab, :evening(:tuesday))
   welcome_next(tab, Part.all.filter(part => part.sibling == :ruth and part != :took_boat))
   tab
 }
@@ -377,7 +379,7 @@ test "a choice says that it's Ruth's last part, even if she would get another ba
   boat = "the one who took the boat 1999 daring from Ruth, her last"
   expect tab.count(css(".choice")) == 11 and marked_as_last(tab) == [boat]
   tab.click("Cancel")
-  pass_days(tab, 1)
+  pass_until(tab, :evening(:thursday))
   ask_for(tab, :drove)
   expect marked_as_last(tab) == [boat]
 }
@@ -435,9 +437,7 @@ test "three calls free Felix for the title's ending, with a reload after every s
       expect_reload_changes_nothing(tab)
     }
 
-    tab.click(
-      css(if parts.is_empty() { ".choices button:first-child" } else { ".choices .primary" })
-    )
+    tab.click(css(if parts.is_empty() { turn_away_button } else { welcome_button }))
     expect_reload_changes_nothing(tab)
     if call is some(it) { ring(tab, it.part, it.exchange) }
     expect_reload_changes_nothing(tab)
@@ -466,7 +466,6 @@ test "a save from before calls opens, and a call that's edited to break a rule i
   tab.reload()
   expect tab.screen() == night and tab.texts(css("#part-baby .name")) == ["Kit"]
   expect parts_shown(tab, "Felix") == felix_four
-  pass_days(tab, 4)
-  tab.click("Go to bed")
+  pass_until(tab, :reunion)
   expect tab.texts(css(".found")) == ["Just As It Was", "More of Us, Much the Same"]
 }
