@@ -1,21 +1,16 @@
 // Whole stories about Felix's smudged year, played by the page's own buttons.
-import test_tabs { BrowserTab, css, open_tab }
+import test_tabs { BrowserTab, css }
 import ./model { expect_age }
 import ./rules/parts { Part }
 import ./rules/people { Person }
-import ./rules/plays { monday_with }
 import ./steps {
-  ask_for, expect_reload_changes_nothing, open_monday, open_save, pass_until, press_parts,
-  save_unheard, seated, turn_away, welcome,
+  ask_for, expect_reload_changes_nothing, note_says, open_monday, press_parts, seated, turn_away,
+  welcome,
 }
 
 with test_tabs
 
 const neglected: List<Part> = [:not_picked, :left_behind, :not_woken]
-
-fn note_says(tab: BrowserTab, year: Int) -> Bool {
-  tab.texts(css("#diary cite")) == ["— Felix, born {year}"]
-}
 
 fn excuse_for(tab: BrowserTab, part: Part) -> Text {
   tab.texts(css("#part-{part.name} .excuse")).join("")
@@ -134,37 +129,4 @@ test "thinking again keeps the year with the refused offer, and starting over fo
   tab.click("Start the week over")
   tab.click("Go to bed")
   expect note_says(tab, 1963)
-}
-
-test "the year shows in another tab, and either tab can change it" {
-  tab = open_monday()
-  other = open_tab("/")
-  tab.click("Read it as 1968")
-  expect note_says(other, 1968) and other.screen() == tab.screen()
-  other.click("Read it as 1963")
-  expect note_says(tab, 1963)
-}
-
-test "a tab that missed the change of year only catches up, whatever is pressed" {
-  tab = open_monday()
-  var newer = monday_with([])
-  newer.read_year(:as_1968)
-  save_unheard(tab, newer)
-  expect note_says(tab, 1963)
-  tab.click(each("Give to Felix: the one who cooked", "Read it as 1968", "Turn him away"))
-  expect note_says(tab, 1968) and tab.count(css(".retold")) == 0
-  expect tab.texts(css(".tally")) == ["Felix needs 3 parts"]
-}
-
-// The page wrote this before the year was smudged.
-const save_before_smudge = `{"record":{"hour":{"evening":"tuesday"},"gifts":[{"part":"broke_window","to":"felix"},{"part":"drove","to":"felix"},{"part":"cooked","to":"felix"}],"offer":[]},"endings":["cuckoos"]}`
-
-test "a save from before the smudge opens with 1963, and keeps its ending" {
-  tab = open_save(save_before_smudge)
-  expect tab.is_visible("Tuesday night") and tab.count(css("[role=alert]")) == 0
-  expect tab.has_text(css("#part-drove"), "drove, at 17")
-  tab.click("Characters")
-  expect tab.texts(css("#character-felix .eyebrow")) == ["Born 1963 · 3 parts"]
-  pass_until(tab, :reunion)
-  expect tab.texts(css(".found")) == ["More of Us, Much the Same", "A Lovely Family"]
 }

@@ -121,3 +121,14 @@ pub fn play_week(tab: BrowserTab, ending: Ending) {
     tab.click("Go to bed")
   }
 }
+
+pub fn parts_shown(tab: BrowserTab, name: Str) -> List<Part> {
+  holders = tab.texts(css(".telling .name"))
+  Part.all.filter(part => holders[Int(part)] == name)
+}
+
+pub fn call_news_shown(tab: BrowserTab) -> List<Text> { tab.texts(css("#call li")) }
+
+pub fn note_says(tab: BrowserTab, year: Int) -> Bool {
+  tab.texts(css("#diary cite")) == ["— Felix, born {year}"]
+}

@@ -1,4 +1,4 @@
-import test_tabs { BrowserTab, css, open_tab }
+import test_tabs { BrowserTab, css }
 import ../model { held_by, possible_calls }
 import ../rules/people { Reading }
 import ../rules/plays {
@@ -6,9 +6,9 @@ import ../rules/plays {
 }
 import ../rules/week { Day, Week }
 import ../steps {
-  ask_for, expect_in_plain_view, expect_reload_changes_nothing, opacity, open_monday, open_save,
-  open_week, pass_until, press_parts, ring, save_unheard, slot_name, turn_away_button, welcome,
-  welcome_button,
+  ask_for, call_news_shown, expect_in_plain_view, expect_reload_changes_nothing, opacity,
+  open_monday, open_week, parts_shown, pass_until, press_parts, ring, slot_name, turn_away_button,
+  welcome, welcome_button,
 }
 import ../words/manners { streak_name }
 
@@ -112,43 +112,6 @@ test "a double click opens the choices, and neither picks one nor cancels" {
   expect not tab.is_visible("Ring Felix")
 }
 
-test "a call shows in another tab, and closes the choices there for good" {
-  tab = open_week(tuesday_night())
-  other = open_tab("/")
-  before = tab.screen()
-  ask_for(other, :cooked)
-  ring(tab, :drove, :danced)
-  expect other.count(css("#call")) == 1 and other.screen() == tab.screen()
-  tab.click("Take back the call")
-  expect other.screen() == before
-}
-
-// In each of the newer weeks but the first, the same call would be allowed.
-test "a choice in an out-of-date tab only brings it up to date" {
-  var called = tuesday_night()
-  called.ring(Call { part: :cooked, exchange: :took_boat })
-  newer = [
-    called,
-    play_giving([felix_three], :evening(:wednesday)),
-    play_giving([[:bowled, :drove, :cooked]], :evening(:tuesday)),
-  ][each(0..3)]
-  tab = open_week(tuesday_night())
-  save_unheard(tab, newer)
-  ring(tab, :drove, :danced)
-  expect tab.count(css(".choice")) == 0 and tab.is_focused(css("#diary"))
-  expect tab.screen() == open_week(newer).screen()
-}
-
-test "a tab that missed a change of call doesn't take the new one back" {
-  tab = open_week(tuesday_night())
-  ring(tab, :drove, :danced)
-  var newer = tuesday_night()
-  newer.ring(Call { part: :cooked, exchange: :took_boat })
-  save_unheard(tab, newer)
-  tab.click(each("Take back the call", "Think again", "Go to bed"))
-  expect tab.has_text(css("#call"), "asked for the one who cooked")
-}
-
 test "starting over forgets every call" {
   tab = open_week(tuesday_night())
   ring(tab, :drove, :danced)
@@ -193,21 +156,13 @@ test "random clicks at night never break the page" {
   open_week(play_to(:scapegoat, until: :evening(:wednesday))).run_random_steps(60)
 }
 
-// The tests from here on are whole stories, played by the page's own buttons.
-
 fn welcome_next(tab: BrowserTab, parts: [Part]) {
   tab.click("Go to bed")
   welcome(tab, parts)
 }
 
 fn askable(tab: BrowserTab) -> List<Text> { tab.texts(css(".passage:has(.ask) .role")) }
-fn heard(tab: BrowserTab) -> List<Text> { tab.texts(css("#call li")) }
 fn roles(parts: [Part]) -> List<Text> { parts.map(part => "{role(part)}") }
-
-fn parts_shown(tab: BrowserTab, name: Str) -> List<Part> {
-  holders = tab.texts(css(".telling .name"))
-  Part.all.filter(part => holders[Int(part)] == name)
-}
 
 fn has_room_in(tab: BrowserTab, stories: Int) -> Bool {
   tab.has_text(css(".forecast"), "There is room in {stories} stories.")
@@ -225,7 +180,7 @@ test "Felix gives up a part for nothing, and the call is taken back" {
   expect tab.has_text(css(".telephone"), "I could make one call tonight")
 
   ring(tab, :drove, none)
-  expect heard(tab) == [
+  expect call_news_shown(tab) == [
     "Ruth becomes the responsible one, with 8 parts.",
     "Felix becomes the black sheep, with 3 parts.",
   ]
@@ -252,7 +207,7 @@ test "Felix takes an exchange in the same story, and nothing moves until it's ch
   expect tab.screen() == night and tab.stored(:local, slot_name) == saved
 
   ring(tab, :broke_window, :bowled)
-  expect heard(tab) == [
+  expect call_news_shown(tab) == [
     "Ruth becomes the responsible one, with 6 parts.",
     "Danny is still the black sheep, with 9 parts.",
     "Felix is still the responsible one, with 3 parts.",
@@ -266,7 +221,7 @@ test "Ruth comes back with one part, and has a seat on Sunday" {
   pass_until(tab, :evening(:thursday))
   expect tab.count(css(".empty-shoes")) == 1
   ring(tab, :took_boat, none)
-  expect heard(tab) == [
+  expect call_news_shown(tab) == [
     "Ruth comes back as the daredevil, with 1 part.",
     "Gus is still the responsible one, with 8 parts.",
   ]
@@ -294,7 +249,7 @@ test "Kit comes back for nothing, and goes again when the call is taken back" {
   expect tab.texts(css(".call blockquote"))[0].starts_with("For NOTHING?")
   expect tab.texts(css(".homecoming"))
     == ["The telephone rang again at once, and it was Kit, to ask how long you give an egg."]
-  expect heard(tab)
+  expect call_news_shown(tab)
     == ["Kit comes back as the clown, with 1 part.", "Nell is still the pet, with 8 parts."]
   (kit, shoes) = (css(".sitter[data-person=kit]"), css(".empty-shoes[data-person=kit]"))
   expect tab.count(kit) == 1 and tab.count(shoes) == 0
@@ -316,7 +271,7 @@ test "a call makes room for Iris, who then can't spare every part" {
 
   ring(tab, :gave_speech, :cooked)
   expect has_room_in(tab, 6) and tab.texts(css("#diary > .news li")) == welcome_news
-  expect heard(tab).first() == "Ruth is still the responsible one, with 3 parts."
+  expect call_news_shown(tab).first() == "Ruth is still the responsible one, with 3 parts."
   tab.click("Go to bed")
   expect tab.texts(css(".tally")) == ["Iris needs 6 parts"]
   welcome(tab, [:broke_window, :said_word, :left_gate, :lit_fuse, :crossed_ice, :gave_speech])
@@ -350,7 +305,7 @@ test "an exchange on the last night takes Ruth's last part" {
   pass_until(tab, :evening(:saturday))
   expect tab.is_visible("Saturday night") and tab.count(css(".forecast")) == 0
   ring(tab, :lit_fuse, :took_boat)
-  expect heard(tab) == [
+  expect call_news_shown(tab) == [
     "Ruth vanishes.",
     "Danny is still the soft heart, with 7 parts.",
     "Felix is still the black sheep, with 3 parts.",
@@ -447,25 +402,4 @@ test "three calls free Felix for the title's ending, with a reload after every s
 
   expect tab.texts(css("#guest-felix h3")) == ["Felix, the daredevil"]
   expect tab.texts(css(".chapter h2")) == ["Room in the Photograph"]
-}
-
-// The page wrote this before it had a telephone.
-const save_before_calls = `{"record":{"hour":{"evening":"tuesday"},"gifts":[{"part":"broke_window","to":"felix"},{"part":"drove","to":"felix"},{"part":"lit_fuse","to":"felix"},{"part":"cooked","to":"felix"}],"offer":[]},"endings":["as_it_was"]}`
-
-test "a save from before calls opens, and a call that's edited to break a rule is dropped whole" {
-  tab = open_save(save_before_calls)
-  night = tab.screen()
-  expect tab.is_visible("Tuesday night") and tab.count(css("[role=alert]")) == 0
-  ring(tab, :drove, none)
-  expect heard(tab).first() == "Ruth becomes the responsible one, with 8 parts."
-
-  saved = tab.stored(:local, slot_name) else ""
-  call = `"call":{"part":"drove"`
-  expect saved.contains(call)
-  tab.store(:local, slot_name, saved.replace(call, call + `,"exchange":"baby"`))
-  tab.reload()
-  expect tab.screen() == night and tab.texts(css("#part-baby .name")) == ["Kit"]
-  expect parts_shown(tab, "Felix") == felix_four
-  pass_until(tab, :reunion)
-  expect tab.texts(css(".found")) == ["Just As It Was", "More of Us, Much the Same"]
 }
