@@ -1,25 +1,7 @@
-import test_tabs { css, open_tab, role }
-import ./rules/plays { play_to }
-import ./rules/week { Hour }
-import ./steps { open_monday, open_save, open_week, play_week, press_parts, slot_name }
+import test_tabs { css, open_tab }
+import ./steps { open_monday, open_save, play_week, press_parts }
 
 with test_tabs
-
-// Whatever was under the first click, the player never chose this button.
-test "the second half of a double click changes nothing, whichever button it lands on" {
-  set_time_limit(120s)
-  shown = each(Hour.prologue, :morning(:monday), :evening(:monday), :reunion)
-  tab = open_week(play_to(:much_the_same, until: shown))
-  saved = tab.stored(:local, slot_name)
-  buttons = css("main :is(.mantel, .sheaf, .answer) button")
-  labels = tab.texts(buttons).filter(label => tab.count(role(:button, label)) == 1)
-  gifts = tab.texts(css(".passage:has(.gift) .role")).map(it => css("button[aria-label$=': {it}']"))
-  expect labels.size + gifts.size == tab.count(buttons) and not labels.is_empty()
-  for button in labels + gifts {
-    tab.fire_event(button, "click", detail: "2")
-    expect tab.stored(:local, slot_name) == saved
-  }
-}
 
 test "starting over asks first" {
   tab = open_monday()

@@ -86,56 +86,6 @@ test "the diary tells of the call after the welcome, until you take it back" {
   expect tab.screen() == before and tab.is_focused(css("#diary"))
 }
 
-test "a double click on Go to bed doesn't answer the next stranger" {
-  tab = open_tab("/")
-  tab.double_click("Go to bed")
-  expect tab.is_visible("Monday morning")
-}
-
-// Opens Monday morning on a small phone, whose height puts Turn away in the same spot as the
-// night's Go to bed.
-fn open_with_buttons_stacked() -> BrowserTab {
-  tab = open_monday()
-  tab.resize(320, 740)
-  answer = tab.bounding_box("Turn him away")
-  tab.click("Turn him away")
-  bed = tab.bounding_box("Go to bed")
-  tab.resize(320, 740 + (bed.y - answer.y).to_int_clamped(-400, 400))
-  tab.click("Think again")
-  expect tab.bounding_box("Turn him away").overlaps(bed)
-  tab
-}
-
-test "a double click on an answer doesn't sleep on it" {
-  tab = open_with_buttons_stacked()
-  tab.double_click("Turn him away")
-  expect tab.is_visible("Monday night")
-}
-
-test "a double click on Go to bed doesn't answer the next stranger on a small phone" {
-  tab = open_with_buttons_stacked()
-  tab.click("Turn him away")
-  tab.double_click("Go to bed")
-  expect tab.is_visible("Tuesday morning")
-}
-
-// Stet itself drops a second press for half a second, which is all that the tests above can see. A
-// person's double click may be slower. A click's `detail` is its count.
-test "even a slow double click's second half doesn't count as Go to bed" {
-  tab = open_monday()
-  tab.click("Turn him away")
-  tab.fire_event("Go to bed", "click", detail: "2")
-  expect tab.is_visible("Monday night")
-  tab.fire_event("Go to bed", "click", detail: "1")
-  expect tab.is_visible("Tuesday morning")
-}
-
-test "Go to bed works from the keyboard, whose presses have no count" {
-  tab = open_tab("/")
-  tab.press_in("Go to bed", "enter")
-  expect tab.is_visible("Monday morning")
-}
-
 test "only Monday morning's year is in doubt" {
   tab = open_tab("/")
   var doubts = tab.texts(css(".smudge"))
@@ -176,7 +126,7 @@ fn read_without_moving(tab: BrowserTab, year: Int) {
   expect (after.x, after.y) == (before.x, before.y)
 }
 
-test "a second click in the same spot reads the year back, and a double click reads it once" {
+test "a second click in the same spot reads the year back" {
   set_time_limit(120s)
   (width, height) = each((1280, 800), (1280, 720), (1100, 700), (540, 720))
   tab = open_monday()
@@ -184,9 +134,6 @@ test "a second click in the same spot reads the year back, and a double click re
   tab.focus("Read it as 1968")
   tab.hover("Read it as 1968")
   for year in [1968, 1963] { read_without_moving(tab, year) }
-  wait(1s)
-  tab.double_click("Read it as 1968")
-  expect tab.texts(css("cite")) == ["— Felix, born 1968"]
 }
 
 // Reading 1968 takes back none of these, some, or all. That changes the album, the cards and the

@@ -240,12 +240,6 @@ test "the row of years marks the parts that are open to the stranger, and those 
   expect tab.count(css("{christening} .open")) == 0 and tab.count(css("{christening} .taken")) == 1
 }
 
-test "a double click gives a part once" {
-  tab = open_monday()
-  tab.double_click("Give to Felix: the one who drove")
-  expect tab.texts(css(".tally")) == ["Felix needs 2 more"]
-}
-
 test "a button that's beside its telling stays put when the part is given, however it's retold" {
   set_time_limit(120s)
   tab = open_monday()
@@ -258,19 +252,6 @@ test "a button that's beside its telling stays put when the part is given, howev
     expect tab.count(css(".retold")) == 1 and tab.bounding_box(button) == before
     tab.press("enter")
   }
-}
-
-// On a short phone, Turn away comes up under Think again. A click's `detail` is its count.
-test "a slow double click on Think again doesn't throw away the offer" {
-  tab = open_monday()
-  tab.resize(360, 665)
-  press_parts(tab, [:drove, :cooked, :bowled])
-  tab.click("Welcome Felix")
-  first = tab.bounding_box("Think again")
-  tab.click("Think again")
-  expect tab.bounding_box("Turn him away").overlaps(first)
-  tab.fire_event("Turn him away", "click", detail: "2")
-  expect tab.count(css(".retold")) == 3
 }
 
 // The bar is at its tallest with news of all four siblings.

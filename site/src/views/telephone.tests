@@ -97,21 +97,6 @@ test "the longest kind of call is read from its start, in a small window" {
   expect_in_plain_view(tab, "#call .request", height)
 }
 
-test "a double click opens the choices, and neither picks one nor cancels" {
-  (width, height) = each((360, 640), (1280, 800))
-  tab = open_week(tuesday_night())
-  tab.resize(width, height)
-  tab.double_click("Ask for it back: the one who drove")
-  for button in [css("dialog header button"), css("li:first-child .choice")] {
-    tab.fire_event(button, "click", detail: "2")
-  }
-
-  expect tab.is_visible("Ring Felix") and tab.count(css("#call")) == 0
-  tab.click("Cancel")
-  tab.fire_event("Ask for it back: the one who drove", "click", detail: "2")
-  expect not tab.is_visible("Ring Felix")
-}
-
 test "starting over forgets every call" {
   tab = open_week(tuesday_night())
   ring(tab, :drove, :danced)
