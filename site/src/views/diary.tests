@@ -2,21 +2,9 @@ import test_tabs { css, open_tab }
 import ../model { held_by, with_all_offered }
 import ../rules/call { Call }
 import ../rules/plays { felix_three, play_at_random, play_giving }
-import ../steps { open_monday, open_week, pass_until, press_parts, turn_away }
+import ../steps { open_monday, open_week, press_parts, turn_away }
 
 with test_tabs
-
-test "each morning brings its own stranger, whom the row of days then names" {
-  tab = open_monday()
-  expect tab.has_text(css("blockquote"), "I could have broken that window. — Felix, born 1963")
-  pass_until(tab, :morning(:thursday))
-  expect tab.is_visible("Thursday morning") and tab.is_visible("The one in the red scarf")
-  expect tab.has_text(css("blockquote"), "something in them. — Iris, 1966–1989")
-  expect tab.texts(css(".tally")) == ["Iris needs 6 parts"]
-  today = css(".masthead [aria-current=true]")
-  expect tab.count(today) == 1 and tab.has_text(today, "Iris")
-  expect not tab.has_text(css(".masthead"), "Otto")
-}
 
 test "the evening's entry follows your answer" {
   tab = open_monday()

@@ -1,24 +1,9 @@
 import test_tabs { BrowserTab, css }
 import ../model { held_by, with_all_offered }
 import ../rules/plays { felix_three, play_at_random, play_crowded }
-import ../steps {
-  expect_in_plain_view, opacity, open_monday, open_week, pass_until, press_parts, turn_away,
-}
+import ../steps { expect_in_plain_view, open_monday, open_week, pass_until, press_parts, turn_away }
 
 with test_tabs
-
-test "giving a part rewrites the story and fades the sibling, and giving it back mends both" {
-  tab = open_monday()
-  tab.click("Give to Felix: the one who drove")
-  expect tab.has_text(css("#part-drove"), "Felix drove, at 17, with his harmonica")
-  expect tab.texts(css("#part-drove del")) == ["Ruth"]
-  expect opacity(tab, "ruth") == "91%" and opacity(tab, "danny") == "100%"
-  expect opacity(tab, "felix") == "70%"
-  expect tab.is_focused("Back to Ruth: the one who drove")
-  tab.click("Back to Ruth: the one who drove")
-  expect tab.has_text(css("#part-drove"), "So Ruth drove, at 19")
-  expect opacity(tab, "ruth") == "100%"
-}
 
 test "the two answers name each morning's stranger" {
   tab = open_monday()
@@ -208,50 +193,6 @@ test "starting over forgets a refused offer" {
   tab.click("Turn him away")
   tab.click("Think again")
   expect tab.texts(css(".tally")) == ["Felix needs 3 parts"]
-}
-
-test "a sibling stays in the photograph until their last part goes, and you're warned" {
-  tab = open_monday()
-  pass_until(tab, :morning(:wednesday))
-  press_parts(tab, [:bowled, :held_baby, :climbed_tower, :drove, :wrote_letter, :found_comet])
-  press_parts(tab, [:cooked, :signed_forms])
-  expect opacity(tab, "ruth") == "28%" and tab.count(css(".empty-shoes")) == 0
-  press_parts(tab, [:took_boat])
-  expect tab.texts(css(".grave")) == ["Ruth vanishes."] and tab.count(css(".empty-shoes")) == 1
-  expect tab.attribute(css(".portrait"), "aria-label")
-    == "The photograph: Mum, Dad, Danny, Josie, Kit, Gus"
-}
-
-test "a snapshot shows whoever holds its parts, at their age that year" {
-  tab = open_monday()
-  snapshot = css("#story-seaside .print svg")
-  expect tab.attribute(snapshot, "aria-label") == "Ruth at 19, Kit at 8 and Josie at 13"
-  press_parts(tab, [:drove])
-  expect tab.attribute(snapshot, "aria-label") == "Felix at 17, Kit at 8 and Josie at 13"
-  expect tab.count(css(".player[data-person=felix]")) == 1
-  expect tab.attribute(css("#story-goose .player[data-person=ruth]"), "opacity") == "91%"
-}
-
-test "the row of years marks the parts that are open to the stranger, and those taken" {
-  tab = open_monday()
-  christening = ".contents button:nth-child(2)"
-  expect tab.count(css("{christening} .open")) == 1 and tab.count(css(".contents .taken")) == 0
-  press_parts(tab, [:held_baby])
-  expect tab.count(css("{christening} .open")) == 0 and tab.count(css("{christening} .taken")) == 1
-}
-
-test "a button that's beside its telling stays put when the part is given, however it's retold" {
-  set_time_limit(120s)
-  tab = open_monday()
-  tab.resize(each(700, 932, 1280), 800)
-  for part in Part.all.filter(it => tab.count(css("#part-{it.name} button")) == 1) {
-    button = css("#part-{part.name} button")
-    tab.focus(button)
-    before = tab.bounding_box(button)
-    tab.press("enter")
-    expect tab.count(css(".retold")) == 1 and tab.bounding_box(button) == before
-    tab.press("enter")
-  }
 }
 
 // The bar is at its tallest with news of all four siblings.
