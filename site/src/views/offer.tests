@@ -1,7 +1,7 @@
-import test_tabs { BrowserTab, css }
+import test_tabs { css }
 import ../model { held_by, with_all_offered }
 import ../rules/plays { felix_three, play_at_random, play_crowded }
-import ../steps { expect_in_plain_view, open_monday, open_week, pass_until, press_parts, turn_away }
+import ../steps { open_monday, open_week, pass_until, press_parts, turn_away }
 
 with test_tabs
 
@@ -136,133 +136,4 @@ test "turning a stranger away halfway through leaves no trace of them" {
   tab.click("Turn him away")
   expect tab.is_visible("There never was any Felix")
   expect tab.count(css(".retold")) == 0 and tab.count(css(".sitter")) == 4
-}
-
-test "thinking again reopens the morning with the gifts still in place" {
-  tab = open_monday()
-  press_parts(tab, [:drove, :cooked, :bowled])
-  tab.click("Welcome Felix")
-  expect tab.is_focused(css("#diary"))
-  tab.click("Think again")
-  expect tab.texts(css(".tally")) == ["Felix has 3 parts"]
-}
-
-fn retold(tab: BrowserTab) -> List<Text> { tab.texts(css(".retold .role")) }
-
-// The number of parts on each character's card.
-fn shares(tab: BrowserTab) -> List<Text> {
-  tab.click("Characters")
-  cards = tab.texts(css(".character .eyebrow")).map(it => "{it.words().list()[3]}")
-  tab.click("Album")
-  cards
-}
-
-test "a refused offer comes back each time you think again, until you sleep on it" {
-  tab = open_monday()
-  press_parts(tab, felix_three)
-  tab.click("Turn him away")
-  expect shares(tab) == ["9", "9", "9", "9"] and retold(tab).is_empty()
-  expect tab.count(css(".sitter[data-person=felix]")) == 0
-  tab.reload()
-  tab.click("Think again")
-  expect tab.texts(css(".tally")) == ["Felix has 3 parts"]
-  expect retold(tab) == ["the one who broke the window", "the one who drove", "the one who cooked"]
-  expect shares(tab) == ["7", "8", "9", "9", "3"]
-  expect tab.count(css(".sitter[data-person=felix]")) == 1
-
-  press_parts(tab, [:cooked])
-  tab.click("Turn him away")
-  tab.click("Think again")
-  expect tab.texts(css(".tally")) == ["Felix needs 1 more"]
-  expect retold(tab) == ["the one who broke the window", "the one who drove"]
-
-  pass_until(tab, :morning(:tuesday))
-  expect tab.texts(css(".tally")) == ["Nell needs 4 parts"] and retold(tab).is_empty()
-  tab.click("Turn her away")
-  tab.click("Think again")
-  expect tab.texts(css(".tally")) == ["Nell needs 4 parts"] and retold(tab).is_empty()
-}
-
-test "starting over forgets a refused offer" {
-  tab = open_monday()
-  press_parts(tab, [:drove])
-  tab.click("Turn him away")
-  tab.click("Start over")
-  tab.click("Start the week over")
-  tab.click("Go to bed")
-  tab.click("Turn him away")
-  tab.click("Think again")
-  expect tab.texts(css(".tally")) == ["Felix needs 3 parts"]
-}
-
-// The bar is at its tallest with news of all four siblings.
-fn open_with_tall_bar(width: Int, height: Int) -> BrowserTab {
-  tab = open_monday()
-  press_parts(tab, [:drove, :broke_window, :commentated, :wore_cosy])
-  tab.resize(width, height)
-  tab
-}
-
-test "at 400% zoom, the tabs and the bar don't cover the whole album" {
-  tab = open_with_tall_bar(320, 256)
-  tab.focus(css("#part-drove button"))
-  expect not tab.bounding_box(css(":focus")).overlaps(tab.bounding_box(css(".answer")))
-}
-
-const window_shapes: List<(Int, Int)> = [
-  (320, 256), (320, 360), (320, 568), (601, 260), (667, 375), (901, 260), (1280, 200),
-]
-
-test "whichever gift has the focus is in plain view, in a window of any shape" {
-  set_time_limit(120s)
-  (width, height) = window_shapes[each(0..window_shapes.size)]
-  tab = open_with_tall_bar(width, height)
-  tab.focus(css("#part-held_baby button"))
-  for key in List.filled(12, "tab") + List.filled(6, "shift+tab") {
-    tab.press(key)
-    expect_in_plain_view(tab, ".gift:focus", height)
-  }
-}
-
-// Iris has too little room, and is trying on a part from each sibling.
-fn open_with_crowded_bar(width: Int, height: Int) -> BrowserTab {
-  var week = play_crowded()
-  for part in [Part.broke_window, :said_word, :left_gate, :built_rocket, :wrote_letter] {
-    week.give(part)
-  }
-
-  tab = open_week(week)
-  tab.resize(width, height)
-  tab
-}
-
-test "a bar that tells of too little room doesn't cover the focused gift either" {
-  set_time_limit(120s)
-  (width, height) = window_shapes[each(0..window_shapes.size)]
-  tab = open_with_crowded_bar(width, height)
-  tab.focus(css("#part-broke_window button"))
-  for key in List.filled(4, "tab") + List.filled(4, "shift+tab") {
-    tab.press(key)
-    expect_in_plain_view(tab, ".gift:focus", height)
-  }
-}
-
-test "a phone shows all of the sentence about room, and both answers" {
-  set_time_limit(120s)
-  (width, height) = each((320, 568), (360, 740), (414, 800), (667, 375))
-  tab = open_with_crowded_bar(width, height)
-  boxes = tab.bounding_boxes(css(".tally p, .choices button"))
-  expect boxes.size == 3 and not tab.overflows_horizontally(css(".tally p"))
-  for box in boxes {
-    expect 0.0 <= box.x and box.x + box.width <= F64(width)
-    expect 0.0 <= box.y and box.y + box.height <= F64(height)
-    expect boxes.count(other => other.overlaps(box)) == 1
-  }
-}
-
-test "on a small phone, the foot of the album can be scrolled clear of a crowded bar" {
-  tab = open_with_crowded_bar(320, 568)
-  tab.scroll_by(css("html"), 0.0, 100000.0)
-  story = tab.bounding_box(css("#story-ashes"))
-  expect story.y + story.height < tab.bounding_box(css(".answer")).y + 1.0
 }

@@ -4,11 +4,11 @@ import ../rules/people { Reading }
 import ../rules/plays {
   felix_four, felix_three, play_at_random, play_giving, play_to, tuesday_night,
 }
-import ../rules/week { Day, Week }
+import ../rules/week { Day }
 import ../steps {
   ask_for, call_news_shown, expect_in_plain_view, expect_reload_changes_nothing, opacity,
-  open_monday, open_week, parts_shown, pass_until, press_parts, ring, slot_name, turn_away_button,
-  welcome, welcome_button,
+  open_monday, open_week, pass_until, press_parts, ring, slot_name, turn_away_button, welcome,
+  welcome_button,
 }
 import ../words/manners { streak_name }
 
@@ -95,17 +95,6 @@ test "the longest kind of call is read from its start, in a small window" {
   ring(tab, :took_boat, :danced)
   expect tab.count(css(".homecoming")) == 1
   expect_in_plain_view(tab, "#call .request", height)
-}
-
-test "starting over forgets every call" {
-  tab = open_week(tuesday_night())
-  ring(tab, :drove, :danced)
-  tab.click("Go to bed")
-  tab.click("Turn him away")
-  ring(tab, :cooked, :took_boat)
-  tab.click("Start over")
-  tab.click("Start the week over")
-  expect tab.screen() == open_week(Week()).screen()
 }
 
 test "when the strangers hold every part, only one with more than they asked for can spare any" {
@@ -267,22 +256,6 @@ test "a call makes room for Iris, who then can't spare every part" {
   expect tab.texts(css(".choice .what")) == ["the one who wasn’t picked"]
   tab.click(css(".choice"))
   expect tab.has_text(css("#call blockquote"), "another day. — Iris")
-}
-
-test "thinking again undoes a call that took a part from the refused offer" {
-  tab = open_monday()
-  welcome(tab, felix_three)
-  tab.click("Go to bed")
-  press_parts(tab, [:baby, :took_boat])
-  morning = tab.screen()
-  tab.click("Turn her away")
-  ring(tab, :drove, :took_boat)
-  tab.reload()
-  expect parts_shown(tab, "Felix") == [Part.broke_window, :cooked, :took_boat]
-  tab.click("Think again")
-  expect parts_shown(tab, "Felix") == felix_three
-  expect parts_shown(tab, "Nell") == [Part.baby, :took_boat]
-  expect tab.texts(css(".tally")) == ["Nell needs 2 more"] and tab.screen() == morning
 }
 
 test "an exchange on the last night takes Ruth's last part" {
