@@ -3,7 +3,7 @@ import ./model { born_in, expect_age, expect_drawn, held_by, manner_of, solidity
 import ./rules/character { family }
 import ./rules/parts { Part }
 import ./rules/people { Person }
-import ./rules/plays { monday_with, play_at_random, play_leaving }
+import ./rules/plays { monday_with, play_at_random, play_leaving, play_to }
 import ./rules/week { Day, Hour, Week }
 import ./steps { open_monday, open_week, play_week, press_parts }
 import ./words/anecdotes { role, telling }
@@ -26,6 +26,11 @@ test "random clicks never break the page" with test_tabs {
   set_time_limit(120s)
   tab = open_monday()
   tab.run_random_steps(120)
+}
+
+test "random clicks at night never break the page" with test_tabs {
+  set_time_limit(120s)
+  open_week(play_to(:scapegoat, until: :evening(:wednesday))).run_random_steps(60)
 }
 
 fn expect_portrait(tab: BrowserTab, week: Week) {

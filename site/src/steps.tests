@@ -50,6 +50,12 @@ pub fn welcome(tab: BrowserTab, parts: [Part]) {
   tab.click(css(welcome_button))
 }
 
+// Goes to bed, and welcomes the next morning's stranger.
+pub fn welcome_next(tab: BrowserTab, parts: [Part]) {
+  tab.click("Go to bed")
+  welcome(tab, parts)
+}
+
 // Reads the hour from the diary's dateline, or the reunion's.
 fn hour_shown(tab: BrowserTab) -> Hour {
   dateline = tab.texts(css(".diary .eyebrow, .chapter .eyebrow")).join("")
@@ -74,6 +80,25 @@ pub fn pass_until(tab: BrowserTab, until: Hour) {
   expect hour_shown(tab) == until
 }
 
+// Plays from the first screen to the reunion.
+pub fn play_week(tab: BrowserTab, ending: Ending) {
+  tab.click("Go to bed")
+  for day in Day.all {
+    parts = gifts(ending, day)
+    if parts.is_empty() { turn_away(tab) } else { welcome(tab, parts) }
+    tab.click("Go to bed")
+  }
+}
+
+// Ruth has only the boat left, on Wednesday night.
+pub fn open_with_ruth_fading() -> BrowserTab {
+  tab = open_monday()
+  welcome(tab, [:broke_window, :left_gate, :lit_fuse])
+  pass_until(tab, :evening(:tuesday))
+  welcome_next(tab, Part.all.filter(part => part.sibling == :ruth and part != :took_boat))
+  tab
+}
+
 pub fn ask_for(tab: BrowserTab, part: Part) { tab.click("Ask for it back: {role(part)}") }
 
 // Asks for a part back, and chooses what to give for it.
@@ -87,18 +112,18 @@ pub fn opacity(tab: BrowserTab, name: Str) -> Text? {
   tab.attribute(css(".sitter[data-person={name}]"), "opacity")
 }
 
-// The element is within a window of this height, and under neither of the pinned bars.
-pub fn expect_in_plain_view(tab: BrowserTab, selector: Str, height: Int) {
-  box = tab.bounding_box(css(selector))
-  expect -1.0 < box.y and box.y + box.height < F64(height + 1)
-  expect not tab.bounding_boxes(css(".answer, .thumb-index")).any(bar => bar.overlaps(box))
+// The parts that the album says someone holds.
+pub fn parts_shown(tab: BrowserTab, name: Str) -> List<Part> {
+  holders = tab.texts(css(".telling .name"))
+  Part.all.filter(part => holders[Int(part)] == name)
 }
 
-pub fn expect_reload_changes_nothing(tab: BrowserTab) {
-  shown = tab.screen()
-  tab.reload()
-  expect tab.screen() == shown
+// The diary has Felix's note, with this year of birth.
+pub fn note_says(tab: BrowserTab, year: Int) -> Bool {
+  tab.texts(css("#diary cite")) == ["— Felix, born {year}"]
 }
+
+pub fn call_news_shown(tab: BrowserTab) -> List<Text> { tab.texts(css("#call li")) }
 
 // The children at the reunion's table, from left to right.
 pub fn seated(tab: BrowserTab) -> List<Person> {
@@ -112,23 +137,15 @@ pub fn seated(tab: BrowserTab) -> List<Person> {
   places.sorted_by(place => place.0).map(place => place.1)
 }
 
-// Plays from the first screen to the reunion.
-pub fn play_week(tab: BrowserTab, ending: Ending) {
-  tab.click("Go to bed")
-  for day in Day.all {
-    parts = gifts(ending, day)
-    if parts.is_empty() { turn_away(tab) } else { welcome(tab, parts) }
-    tab.click("Go to bed")
-  }
+// The element is within a window of this height, and under neither of the pinned bars.
+pub fn expect_in_plain_view(tab: BrowserTab, selector: Str, height: Int) {
+  box = tab.bounding_box(css(selector))
+  expect -1.0 < box.y and box.y + box.height < F64(height + 1)
+  expect not tab.bounding_boxes(css(".answer, .thumb-index")).any(bar => bar.overlaps(box))
 }
 
-pub fn parts_shown(tab: BrowserTab, name: Str) -> List<Part> {
-  holders = tab.texts(css(".telling .name"))
-  Part.all.filter(part => holders[Int(part)] == name)
-}
-
-pub fn call_news_shown(tab: BrowserTab) -> List<Text> { tab.texts(css("#call li")) }
-
-pub fn note_says(tab: BrowserTab, year: Int) -> Bool {
-  tab.texts(css("#diary cite")) == ["— Felix, born {year}"]
+pub fn expect_reload_changes_nothing(tab: BrowserTab) {
+  shown = tab.screen()
+  tab.reload()
+  expect tab.screen() == shown
 }

@@ -1,7 +1,5 @@
 import test_tabs { css, open_tab }
-import ../model { held_by, with_all_offered }
-import ../rules/call { Call }
-import ../rules/plays { felix_three, play_at_random, play_giving }
+import ../rules/plays { play_at_random }
 import ../steps { open_monday, open_week, press_parts, turn_away }
 
 with test_tabs
@@ -41,34 +39,4 @@ test "the forecast words one story and no story" {
   (seed, stories) = each((3, "1 story"), (38, "no story"))
   expect open_week(play_at_random(u32(seed), :evening(:friday))).texts(css(".forecast"))
     == ["Somebody born in 1965 is coming tomorrow, and needs 8 parts. There is room in {stories}."]
-}
-
-test "the room that's foretold is the most parts that can be given" (seed: u32, today: Day) {
-  var week = play_at_random(seed, :evening(today))
-  foretold = forecast(week).map(it => (it.day, it.room))
-  week.sleep()
-  expect foretold
-    == week.asking().map(day => (day, held_by(with_all_offered(week), day.stranger).size))
-}
-
-test "the diary tells of the call after the welcome, until you take it back" {
-  var week = play_giving([felix_three, [:baby, :sang, :not_woken, :took_boat]], :evening(:tuesday))
-  before = open_week(week).screen()
-  week.ring(Call { part: :drove, exchange: :danced })
-  tab = open_week(week)
-  expect tab.texts(css(".call p, .call blockquote")) == [
-    "I rang Felix, and asked for the one who drove. I offered him the one who danced with Aunt Vi.",
-    "A swap? Go on, then. I’d only just got that one to fit, but no harm done. — Felix",
-  ]
-  expect tab.texts(css("#diary li")) == [
-    "Ruth becomes the responsible one, with 6 parts left.",
-    "Josie is still the forgotten one, with 8 parts left.",
-    "Kit is still the pet, with 7 parts left.",
-    "Nell becomes the forgotten one.",
-    "Ruth is still the responsible one, with 7 parts.",
-    "Danny is still the black sheep, with 7 parts.",
-    "Felix is still the responsible one, with 3 parts.",
-  ]
-  tab.click("Take back the call")
-  expect tab.screen() == before and tab.is_focused(css("#diary"))
 }

@@ -1,9 +1,9 @@
 // Weeks whose stories could easily contradict each other, read back from the page.
 import test_tabs { BrowserTab, css }
-import ./rules/parts { Part }
-import ./rules/people { Person }
-import ./rules/plays { play_giving }
-import ./steps { open_week, seated }
+import ../rules/parts { Part }
+import ../rules/people { Person }
+import ../rules/plays { play_giving }
+import ../steps { open_week, seated }
 
 with test_tabs
 
