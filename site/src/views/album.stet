@@ -4,8 +4,7 @@ import ../game
 import ../rules/parts { Anecdote, Part }
 import ../words/anecdotes { closing, opening, role, telling }
 import ./labels { Name, StreakTag }
-import ./offer { GiftButton }
-import ./telephone { AskButton }
+import ./part_button { PartButton }
 
 pub view Album() {
   <div class="sheaf">
@@ -78,7 +77,6 @@ view Passage(part: Part) {
         {after else panic("every telling names its holder")}
       </p>
     </div>
-    if game.newcomer is some(stranger) { <GiftButton part={part} stranger={stranger}/> }
-    <AskButton part={part}/>
+    <PartButton part={part}/>
   </div>
 }

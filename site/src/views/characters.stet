@@ -6,8 +6,7 @@ import ../rules/parts { Streak }
 import ../words/anecdotes { role }
 import ../words/manners { epithet, sketch }
 import ./labels { Cameo, Name, StreakTag }
-import ./offer { GiftButton }
-import ./telephone { AskButton }
+import ./part_button { PartButton }
 
 pub view Characters() {
   <div class="sheaf">
@@ -52,8 +51,7 @@ view PartsOfStreak(character: Character, streak: Streak) {
       for part in parts {
         <li>
           <span>{role(part)} " " <small>{part.anecdote.year}</small></span>
-          if game.newcomer is some(stranger) { <GiftButton part={part} stranger={stranger}/> }
-          <AskButton part={part}/>
+          <PartButton part={part}/>
         </li>
       }
     </ul>

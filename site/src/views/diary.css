@@ -41,7 +41,3 @@ small { color: var(--faint-ink); font-size: .8rem; }
 .call { display: grid; justify-items: start; gap: .5rem; outline: none; scroll-margin-bottom: 8rem; }
 .call button { font-family: var(--font-sans); }
 .forecast { font: .88rem/1.5 var(--font-sans); }
-
-.news { margin: 0; padding: 0; list-style: none; font: .88rem/1.5 var(--font-sans); }
-.news li { margin: 0; }
-.grave { color: #a01818; font-weight: 700; }

@@ -1,11 +1,12 @@
 // Your diary, which says where the week has got to.
 import ../game
-import ../rules/people { Person, Reading }
+import ../rules/people { Reading }
 import ../rules/room { forecast }
 import ../rules/week { Day, MadeCall }
-import ../words/news { News, call_news, foretelling, news }
+import ../words/news { call_news, foretelling }
 import ../words/strangers { after_refusal, after_welcome, arrival, headline, plea }
 import ../words/telephone { homecoming, reply, request }
+import ./bulletin { Bulletin, NewsList }
 import ./labels { Name }
 
 pub view Diary() {
@@ -116,17 +117,4 @@ view Conversation(made: MadeCall) {
 
 view BedButton() {
   <button class="primary" on.click={game.play(:sleep, event)}>"Go to bed"</button>
-}
-
-// Tonight's call has news of its own, and doesn't change this.
-pub view Bulletin(stranger: Person) {
-  <NewsList items={news(game.week.before_call(), stranger)}/>
-}
-
-view NewsList(items: List<News>) {
-  <ul class="news">
-    for item in items {
-      <li class.grave={item.is_grave}><Name person={item.person}/> " {item.text}."</li>
-    }
-  </ul>
 }

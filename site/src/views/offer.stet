@@ -7,7 +7,7 @@ import ../rules/week { Day }
 import ../words/anecdotes { role }
 import ../words/news { excuse }
 import ../words/voice { fit }
-import ./diary { Bulletin }
+import ./bulletin { Bulletin }
 
 // Giving and giving back share one button, so that it keeps the focus.
 pub view GiftButton(part: Part, stranger: Person) {
