@@ -3,7 +3,8 @@ import ../game
 import ../rules/people { Reading }
 import ../rules/room { forecast }
 import ../rules/week { Day, MadeCall }
-import ../words/news { call_news, foretelling }
+import ../words/news { call_news }
+import ../words/needs { foretelling }
 import ../words/strangers { after_refusal, after_welcome, arrival, headline, plea }
 import ../words/telephone { homecoming, reply, request }
 import ./bulletin { Bulletin, NewsList }

@@ -6,6 +6,7 @@ import ../rules/room { scant_room }
 import ../rules/week { Day }
 import ../words/anecdotes { role }
 import ../words/news { excuse }
+import ../words/needs { tally, too_little_room }
 import ../words/voice { fit }
 import ./bulletin { Bulletin }
 
@@ -67,20 +68,4 @@ pub view AnswerBar(day: Day) {
       </button>
     </div>
   </section>
-}
-
-fn tally(day: Day, share: Int) -> Text {
-  name = day.stranger.called
-  if share == 0 { return "{name} needs {day.asks} parts" }
-  if share < day.asks { "{name} needs {day.asks - share} more" } else { "{name} has {share} parts" }
-}
-
-fn too_little_room(day: Day, room: Int) -> Text {
-  stories = match room {
-    0 => "no story has"
-    1 => "only 1 story has"
-    else => "only {room} stories have"
-  }
-
-  fit("[name] needs {day.asks} parts, but {stories} room for [him]", day.stranger)
 }

@@ -1,9 +1,8 @@
-// Sentences about what a gift or a call has done, why a gift can't be made, and who is coming.
+// Sentences about what a gift or a call has done, and why a gift can't be made.
 import ../rules/call { Call }
 import ../rules/cast { Cast, Obstacle }
 import ../rules/character { character_of }
-import ../rules/people { Person, Reading, siblings }
-import ../rules/room { Forecast }
+import ../rules/people { Person, siblings }
 import ./manners { epithet }
 
 pub fn excuse(obstacle: Obstacle, person: Person) -> Text {
@@ -50,16 +49,4 @@ fn change(before: Cast, after: Cast, person: Person, suffix: Str = "") -> News {
 
   share = now.parts.size.with_noun("part", "parts")
   News { person, text: "{verb} {epithet(now.manner())}, with {share}{suffix}" }
-}
-
-pub fn foretelling(forecast: Forecast, reading: Reading) -> Text {
-  day = forecast.day
-  stories = if forecast.room == 0 {
-    "no story"
-  } else {
-    forecast.room.with_noun("story", "stories")
-  }
-
-  "Somebody born in {day.stranger.born(reading)} is coming tomorrow, and needs {day.asks} parts. "
-    + "There is room in {stories}."
 }
