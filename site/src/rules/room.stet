@@ -5,14 +5,16 @@ import ./people { Person }
 import ./week { Day, Move, Week, after_move }
 
 // The stranger is trying on this part, or could be given it.
-fn is_open(cast: Cast, part: Part, stranger: Person) -> Bool {
+fn is_held_or_open(cast: Cast, part: Part, stranger: Person) -> Bool {
   cast.holder(part) == stranger or cast.obstacle(part, stranger) is none
 }
 
 fn has_room(cast: Cast, anecdote: Anecdote, stranger: Person) -> Bool {
-  claim result == any part: Part { part.anecdote == anecdote and is_open(cast, part, stranger) }
+  claim result == any part: Part {
+    part.anecdote == anecdote and is_held_or_open(cast, part, stranger)
+  }
 
-  Part.all.any(part => part.anecdote == anecdote and is_open(cast, part, stranger))
+  Part.all.any(part => part.anecdote == anecdote and is_held_or_open(cast, part, stranger))
 }
 
 fn room_for(cast: Cast, stranger: Person) -> Int {
@@ -88,17 +90,17 @@ pub proof fn felix_always_has_room(week: Week) {
   prove every part in [Part.cooked, :signed_forms, :took_boat] {
     has_room(week.cast, part.anecdote, :felix)
   } by {
-    open_part_has_room(week.cast, part, :felix)
+    part_makes_room(week.cast, part, :felix)
   }
 }
 
-proof fn open_part_has_room(cast: Cast, part: Part, stranger: Person) {
+proof fn part_makes_room(cast: Cast, part: Part, stranger: Person) {
   require stranger.is_stranger and suits(stranger, part, cast.reading)
   require cast.holder(part) == stranger or not cast.holder(part).is_stranger
   claim has_room(cast, part.anecdote, stranger)
 
   if cast.obstacle(part, stranger) is some(:already_in(other)) {
-    prove is_open(cast, other, stranger)
+    prove is_held_or_open(cast, other, stranger)
   }
 }
 
@@ -142,12 +144,12 @@ proof fn room_stays(before: Cast, after: Cast, stranger: Person) {
   claim room_for(before, stranger) == room_for(after, stranger)
 
   prove every part: Part {
-    (if is_open(before, part, stranger) { has_room(after, part.anecdote, stranger) })
-      and if is_open(after, part, stranger) { has_room(before, part.anecdote, stranger) }
+    (if is_held_or_open(before, part, stranger) { has_room(after, part.anecdote, stranger) })
+      and if is_held_or_open(after, part, stranger) { has_room(before, part.anecdote, stranger) }
   } by {
     // The argument is the same in both directions.
-    open_part_keeps_room(before, after, part, stranger)
-    open_part_keeps_room(after, before, part, stranger)
+    story_keeps_room(before, after, part, stranger)
+    story_keeps_room(after, before, part, stranger)
   }
 
   count_same(
@@ -157,15 +159,15 @@ proof fn room_stays(before: Cast, after: Cast, stranger: Person) {
   )
 }
 
-// The part is still open, unless the stranger now has another in its story.
-proof fn open_part_keeps_room(before: Cast, after: Cast, part: Part, stranger: Person) {
+// The part is still held or open, unless the stranger now has another in its story.
+proof fn story_keeps_room(before: Cast, after: Cast, part: Part, stranger: Person) {
   require stranger.is_stranger and changes_only(before, after, stranger)
   require before.reading == after.reading
-  claim if is_open(before, part, stranger) { has_room(after, part.anecdote, stranger) }
+  claim if is_held_or_open(before, part, stranger) { has_room(after, part.anecdote, stranger) }
 
-  if is_open(before, part, stranger) {
+  if is_held_or_open(before, part, stranger) {
     if after.obstacle(part, stranger) is some(:already_in(other)) {
-      prove is_open(after, other, stranger)
+      prove is_held_or_open(after, other, stranger)
     }
   }
 }
