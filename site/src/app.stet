@@ -3,6 +3,7 @@ import widgets/tooltips
 import ./art/portrait { Portrait }
 import ./game
 import ./rules/progress { Progress }
+import ./steering
 import ./views/diary { Diary }
 import ./views/endings { Endings }
 import ./views/masthead { Masthead }
@@ -19,7 +20,7 @@ claim before Progress.start_over(_) { dialog.confirm returned true }
 claim never uses Progress.new except [game.progress]
 
 view Page() {
-  <div class="room light" id="top">
+  <div class="room light" id={steering.top_id}>
     <Masthead/>
     <main>
       if game.is_save_unreadable {
@@ -29,7 +30,7 @@ view Page() {
       }
       if game.hour == :reunion { <Reunion/> }
       <div class="desk">
-        <div class="mantel" id="mantel">
+        <div class="mantel" id={steering.mantel_id}>
           <div class="print"><Portrait cast={game.cast} newcomer={game.newcomer}/></div>
           if game.hour == :reunion { <Endings/> } else { <Diary/> }
         </div>

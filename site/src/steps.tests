@@ -120,10 +120,10 @@ pub fn parts_shown(tab: BrowserTab, name: Str) -> List<Part> {
 
 // The diary has Felix's note, with this year of birth.
 pub fn note_says(tab: BrowserTab, year: Int) -> Bool {
-  tab.texts(css("#diary cite")) == ["— Felix, born {year}"]
+  tab.texts(css(".diary cite")) == ["— Felix, born {year}"]
 }
 
-pub fn call_news_shown(tab: BrowserTab) -> List<Text> { tab.texts(css("#call li")) }
+pub fn call_news_shown(tab: BrowserTab) -> List<Text> { tab.texts(css(".call li")) }
 
 // The children at the reunion's table, from left to right.
 pub fn seated(tab: BrowserTab) -> List<Person> {

@@ -29,7 +29,7 @@ test "the diary tells of the call after the welcome, until you take it back" {
     "I rang Felix, and asked for the one who drove. I offered him the one who danced with Aunt Vi.",
     "A swap? Go on, then. I’d only just got that one to fit, but no harm done. — Felix",
   ]
-  expect tab.texts(css("#diary li")) == [
+  expect tab.texts(css(".diary li")) == [
     "Ruth becomes the responsible one, with 6 parts left.",
     "Josie is still the forgotten one, with 8 parts left.",
     "Kit is still the pet, with 7 parts left.",
@@ -39,7 +39,7 @@ test "the diary tells of the call after the welcome, until you take it back" {
     "Felix is still the responsible one, with 3 parts.",
   ]
   tab.click("Take back the call")
-  expect tab.screen() == before and tab.is_focused(css("#diary"))
+  expect tab.screen() == before and tab.is_focused(css(".diary"))
 }
 
 test "Felix gives up a part for nothing, and the call is taken back" {
@@ -58,7 +58,7 @@ test "Felix gives up a part for nothing, and the call is taken back" {
     "Ruth becomes the responsible one, with 8 parts.",
     "Felix becomes the black sheep, with 3 parts.",
   ]
-  expect tab.has_text(css("#call blockquote"), "Have it, have it.")
+  expect tab.has_text(css(".call blockquote"), "Have it, have it.")
   expect tab.has_text(css("#part-drove"), "So Ruth drove, at 19") and has_room_in(tab, 10)
   expect tab.count(css(".ask, .excuse, .telephone, .homecoming")) == 0
   tab.click("Take back the call")
@@ -140,11 +140,11 @@ test "a call makes room for Iris, who then can't spare every part" {
   expect askable(tab) == roles([
     :baby, :saved_fish, :carried_home, :left_behind, :found_comet, :not_woken, :gave_speech,
   ])
-  welcome_news = tab.texts(css("#diary > .news li"))
+  welcome_news = tab.texts(css(".diary > .news li"))
   expect welcome_news.has("Ruth is still the responsible one, with 4 parts left.")
 
   ring(tab, :gave_speech, :cooked)
-  expect has_room_in(tab, 6) and tab.texts(css("#diary > .news li")) == welcome_news
+  expect has_room_in(tab, 6) and tab.texts(css(".diary > .news li")) == welcome_news
   expect call_news_shown(tab).first() == "Ruth is still the responsible one, with 3 parts."
   tab.click("Go to bed")
   expect tab.texts(css(".tally")) == ["Iris needs 6 parts"]
@@ -155,7 +155,7 @@ test "a call makes room for Iris, who then can't spare every part" {
   ask_for(tab, :broke_window)
   expect tab.texts(css(".choice .what")) == ["the one who wasn’t picked"]
   tab.click(css(".choice"))
-  expect tab.has_text(css("#call blockquote"), "another day. — Iris")
+  expect tab.has_text(css(".call blockquote"), "another day. — Iris")
 }
 
 test "an exchange on the last night takes Ruth's last part" {
@@ -170,7 +170,7 @@ test "an exchange on the last night takes Ruth's last part" {
   ]
   tab.click("Go to bed")
   expect tab.texts(css(".chapter h2")) == ["One Place Too Many"]
-  expect tab.count(css(".ask, .excuse, .telephone, #call")) == 0
+  expect tab.count(css(".ask, .excuse, .telephone, .call")) == 0
 }
 
 test "three calls free Felix for the title's ending, with a reload after every step" {

@@ -35,7 +35,7 @@ test "a double click opens the choices, and neither picks one nor cancels" {
     tab.fire_event(button, "click", detail: "2")
   }
 
-  expect tab.is_visible("Ring Felix") and tab.count(css("#call")) == 0
+  expect tab.is_visible("Ring Felix") and tab.count(css(".call")) == 0
   tab.click("Cancel")
   tab.fire_event("Ask for it back: the one who drove", "click", detail: "2")
   expect not tab.is_visible("Ring Felix")

@@ -48,7 +48,7 @@ test "reading 1968 makes Felix a boy, and reading 1963 leaves the morning as it 
   expect tab.is_visible("Give to Felix: the one who sang")
   expect excuse_for(tab, :broke_window) == "Felix was 3, too young"
   expect excuse_for(tab, :drove) == "Felix was 12, too young"
-  expect tab.has_text(css("#diary"), "a lanky boy") and not tab.has_text(css("#diary"), "young man")
+  expect tab.has_text(css(".diary"), "a lanky boy") and not tab.has_text(css(".diary"), "young man")
   expect tab.texts(css("blockquote")) == [
     "I wouldn’t need much. I could have been left behind, you know. I wouldn’t have minded. — Felix, born 1968",
   ]
@@ -87,7 +87,7 @@ test "the Felix of 1968 frees Josie, and then his year can't be read again" {
   tab.click("Read it as 1968")
   expect year_buttons(tab) == 1
   welcome(tab, neglected)
-  expect tab.texts(css("#diary li"))
+  expect tab.texts(css(".diary li"))
     == ["Josie becomes the clown, with 6 parts left.", "Felix becomes the forgotten one."]
   expect tab.has_text(css(".forecast"), "There is room in 11 stories.")
   for _ in 0..5 {
@@ -125,7 +125,7 @@ test "1968 decides a call and a seat, through every reload, until the week is li
   expect not offered.has("the one who drove") and not offered.has("the one who climbed the tower")
   tab.click(css(".choice .what", text: "the one who sang"))
   expect_reload_changes_nothing(tab)
-  expect tab.texts(css("#call li")) == [
+  expect tab.texts(css(".call li")) == [
     "Josie is still the clown, with 7 parts.",
     "Kit is still the pet, with 8 parts.",
     "Felix is still the forgotten one, with 3 parts.",

@@ -13,7 +13,7 @@ fn expect_whole_photograph(tab: BrowserTab, stranger: Str, height: Int) {
   expect tab.count(css(".newcomer[data-person={stranger}]")) == 1
   expect_in_plain_view(tab, ".portrait", height)
   expect tab.bounding_box(css(".portrait")).y > tab.bounding_box(css(".mantel")).y
-  expect tab.is_focused(css("#diary"))
+  expect tab.is_focused(css(".diary"))
 }
 
 test "in a wide, short window, Monday and Wednesday open with the whole photograph in view" {
@@ -64,7 +64,7 @@ test "any morning opens on the top of the photograph, in any window, wherever yo
   (masthead, photograph) = (tab.bounding_box(css(".masthead")), tab.bounding_box(css(".portrait")))
   expect masthead.y == 0.0 and photograph.y > masthead.height
   expect photograph.y + 40.0 < min(F64(height), tab.bounding_box(css(".answer")).y)
-  expect tab.is_focused(css("#diary")) == (waking != :bed_in_other_tab)
+  expect tab.is_focused(css(".diary")) == (waking != :bed_in_other_tab)
 }
 
 fn is_at_top(tab: BrowserTab) -> Bool { tab.bounding_box(css(".masthead")).y == 0.0 }

@@ -50,7 +50,7 @@ test "a call shows in another tab, and closes the choices there for good" {
   before = tab.screen()
   ask_for(other, :cooked)
   ring(tab, :drove, :danced)
-  expect other.count(css("#call")) == 1 and other.screen() == tab.screen()
+  expect other.count(css(".call")) == 1 and other.screen() == tab.screen()
   tab.click("Take back the call")
   expect other.screen() == before
 }
@@ -84,7 +84,7 @@ test "going to bed in a tab that's still on Monday doesn't make Thursday's answe
   save_unheard(tab, play_at_random(3, :evening(:thursday)))
   expect tab.is_visible("Monday night")
   tab.click("Go to bed")
-  expect tab.texts(css("#diary .eyebrow")) == ["Thursday night"]
+  expect tab.texts(css(".diary .eyebrow")) == ["Thursday night"]
 }
 
 test "a tab that missed a change to the refused offer doesn't bring back the old one" {
@@ -124,7 +124,7 @@ test "a choice in an out-of-date tab only brings it up to date" {
   tab = open_week(tuesday_night())
   save_unheard(tab, newer)
   ring(tab, :drove, :danced)
-  expect tab.count(css(".choice")) == 0 and tab.is_focused(css("#diary"))
+  expect tab.count(css(".choice")) == 0 and tab.is_focused(css(".diary"))
   expect tab.screen() == open_week(newer).screen()
 }
 
@@ -135,5 +135,5 @@ test "a tab that missed a change of call doesn't take the new one back" {
   newer.ring(Call { part: :cooked, exchange: :took_boat })
   save_unheard(tab, newer)
   tab.click(each("Take back the call", "Think again", "Go to bed"))
-  expect tab.has_text(css("#call"), "asked for the one who cooked")
+  expect tab.has_text(css(".call"), "asked for the one who cooked")
 }

@@ -10,7 +10,7 @@ test "thinking again reopens the morning with the gifts still in place" {
   tab = open_monday()
   press_parts(tab, [:drove, :cooked, :bowled])
   tab.click("Welcome Felix")
-  expect tab.is_focused(css("#diary"))
+  expect tab.is_focused(css(".diary"))
   tab.click("Think again")
   expect tab.texts(css(".tally")) == ["Felix has 3 parts"]
 }

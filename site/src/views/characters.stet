@@ -21,6 +21,8 @@ pub view Characters() {
   </div>
 }
 
+// A part that changes hands leaves its card, and so does its button. The tabindex lets the card
+// catch the focus, so that Tab goes on from there.
 view Card(character: Character) {
   person = character.person
   streaks = Streak.all.filter(streak => strength(character.parts, streak) > 0)

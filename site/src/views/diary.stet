@@ -1,17 +1,19 @@
 // Your diary, which says where the week has got to.
 import ../game
+import ../presses
 import ../rules/people { Reading }
 import ../rules/room { forecast }
 import ../rules/week { Day, MadeCall }
-import ../words/news { call_news }
+import ../steering
 import ../words/needs { foretelling }
+import ../words/news { call_news }
 import ../words/strangers { after_refusal, after_welcome, arrival, headline, plea }
 import ../words/telephone { homecoming, reply, request }
 import ./bulletin { Bulletin, NewsList }
 import ./labels { Name }
 
 pub view Diary() {
-  <section class="diary paper" id="diary" tabindex="-1" aria-label="Your diary">
+  <section class="diary paper" id={steering.latest_id} tabindex="-1" aria-label="Your diary">
     match game.hour {
       :prologue => <Prologue/>
       :morning(day) => <Morning day={day}/>
@@ -65,7 +67,7 @@ view Smudge() {
   </div>
   <p class="smudge">"The last figure is smudged. It could be 1963 or 1968."</p>
   <footer>
-    <button class="year small" on.click={game.play(:read_year(other), event)}>
+    <button class="year small" on.click={presses.play(:read_year(other), event)}>
       "Read it as {other.year}"
     </button>
     <small>"Any part that no longer suits him goes back."</small>
@@ -96,7 +98,7 @@ view Evening(day: Day) {
   }
   <footer>
     <BedButton/>
-    <button on.click={game.play(:reconsider, event)}>"Think again"</button>
+    <button on.click={presses.play(:reconsider, event)}>"Think again"</button>
     <small>"Once you sleep on it, it’s for good."</small>
   </footer>
 }
@@ -105,17 +107,19 @@ view Conversation(made: MadeCall) {
   stranger = made.before.holder(made.call.part)
   sibling = made.call.part.sibling
 
-  <section class="call" id="call" tabindex="-1" aria-label="Tonight’s call">
+  <section class="call" id={steering.call_id} tabindex="-1" aria-label="Tonight’s call">
     <p class="request">{request(made.call, stranger)}</p>
     <blockquote>
       {reply(made.call, stranger)} " " <cite>"— " <Name person={stranger}/></cite>
     </blockquote>
     if made.before.share(sibling) == 0 { <p class="homecoming">{homecoming(sibling)}</p> }
     <NewsList items={call_news(made.call, made.before, game.cast)}/>
-    <button class="small" on.click={game.play(:take_back_call, event)}>"Take back the call"</button>
+    <button class="small" on.click={presses.play(:take_back_call, event)}>
+      "Take back the call"
+    </button>
   </section>
 }
 
 view BedButton() {
-  <button class="primary" on.click={game.play(:sleep, event)}>"Go to bed"</button>
+  <button class="primary" on.click={presses.play(:sleep, event)}>"Go to bed"</button>
 }

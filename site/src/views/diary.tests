@@ -8,12 +8,12 @@ test "the evening's entry follows your answer" {
   tab = open_monday()
   press_parts(tab, [:drove, :cooked, :signed_forms])
   tab.click("Welcome Felix")
-  expect tab.has_text(css("#diary"), "still a vegetarian")
-  expect tab.texts(css("#diary li"))
+  expect tab.has_text(css(".diary"), "still a vegetarian")
+  expect tab.texts(css(".diary li"))
     == ["Ruth becomes the daredevil, with 6 parts left.", "Felix becomes the responsible one."]
   tab.click("Think again")
   tab.click("Turn him away")
-  expect tab.has_text(css("#diary"), "only wall again") and tab.count(css("#diary li")) == 0
+  expect tab.has_text(css(".diary"), "only wall again") and tab.count(css(".diary li")) == 0
 }
 
 test "the diary says who is coming, from Monday night to Friday night" {

@@ -1,5 +1,6 @@
 // The endings that you've found, with a hint for each of the others.
 import ../game
+import ../presses
 import ../rules/ending { Ending }
 import ../words/reunion { ending_hint, ending_title }
 
@@ -15,6 +16,6 @@ pub view Endings() {
         }
       }
     </ul>
-    <button class="primary" on.click={game.live_again(event)}>"Live the week again"</button>
+    <button class="primary" on.click={presses.live_again(event)}>"Live the week again"</button>
   </section>
 }

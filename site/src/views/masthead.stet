@@ -1,6 +1,7 @@
 // The top of the page: the title, the days of the week, and a way to begin again.
 import widgets/dialog
 import ../game
+import ../presses
 import ../rules/week { Day }
 import ./help { Help }
 
@@ -48,6 +49,6 @@ action ask_to_start_over() {
     accept: "Start the week over",
     is_destructive: true,
   ) {
-    game.start_over()
+    presses.start_over()
   }
 }

@@ -1,12 +1,13 @@
 // The morning's controls: a button on each part, and the bar where you give your answer.
 import ../game
+import ../presses
 import ../rules/parts { Part }
 import ../rules/people { Person }
 import ../rules/room { scant_room }
 import ../rules/week { Day }
 import ../words/anecdotes { role }
-import ../words/news { excuse }
 import ../words/needs { tally, too_little_room }
+import ../words/news { excuse }
 import ../words/voice { fit }
 import ./bulletin { Bulletin }
 
@@ -25,7 +26,7 @@ pub view GiftButton(part: Part, stranger: Person) {
     class="gift small"
     class.given={is_given}
     aria-label="{label}: {role(part)}"
-    on.click={game.play(if is_given { :take_back(part) } else { :give(part) }, event)}
+    on.click={presses.play(if is_given { :take_back(part) } else { :give(part) }, event)}
   >
     {label}
   </button>
@@ -58,11 +59,11 @@ pub view AnswerBar(day: Day) {
       }
     </div>
     <div class="choices">
-      <button on.click={game.play(:turn_away, event)}>{fit("Turn [him] away", stranger)}</button>
+      <button on.click={presses.play(:turn_away, event)}>{fit("Turn [him] away", stranger)}</button>
       <button
         class="primary"
         disabled={not game.week.can_welcome()}
-        on.click={game.play(:welcome, event)}
+        on.click={presses.play(:welcome, event)}
       >
         "Welcome {stranger.called}"
       </button>

@@ -3,14 +3,16 @@ import ../art/party { Party }
 import ../game
 import ../rules/character { Character, family, strength }
 import ../rules/ending { ending_of, vanished }
+import ../steering
 import ../words/manners { epithet }
 import ../words/reunion { conduct, ending_title, last_words, trace_of }
 import ./labels { Cameo, Name, StreakTag }
 
+// There's no diary on Sunday, so going to bed on Saturday brings the focus here instead.
 pub view Reunion() {
   ending = ending_of(game.cast)
 
-  <section class="reunion" id="diary" tabindex="-1" aria-label="The reunion">
+  <section class="reunion" id={steering.latest_id} tabindex="-1" aria-label="The reunion">
     <div class="print"><Party cast={game.cast}/></div>
     <div class="chapter paper">
       <header>

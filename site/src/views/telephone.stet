@@ -1,6 +1,7 @@
 // The night's controls: a button on each part that can be asked for, and the choice of exchange.
 import widgets/dialog
 import ../game
+import ../presses
 import ../rules/call { Call }
 import ../rules/parts { Part }
 import ../words/anecdotes { role }
@@ -25,7 +26,7 @@ view Request(part: Part) {
     class="ask small"
     aria-label="Ask for it back: {role(part)}"
     aria-haspopup="dialog"
-    on.click={if not game.is_second(event) { @is_choosing = true }}
+    on.click={if not presses.is_rest_of_double_click(event) { @is_choosing = true }}
   >
     "Ask for it back"
   </button>
@@ -44,7 +45,7 @@ view Exchanges(part: Part, on.close) {
   >
     <header>
       <h2 id="ring">"Ring {stranger.called}"</h2>
-      <button on.click={if not game.is_second(event) { on.close() }}>
+      <button on.click={if not presses.is_rest_of_double_click(event) { on.close() }}>
         "Cancel"
       </button>
     </header>
@@ -59,7 +60,7 @@ view Exchanges(part: Part, on.close) {
 }
 
 view Choice(call: Call) {
-  <button class="plain choice" on.click={game.play(:ring(call), event)}>
+  <button class="plain choice" on.click={presses.play(:ring(call), event)}>
     if call.exchange is some(part) {
       holder = game.cast.holder(part)
       <span class="what">{role(part)}</span> " "

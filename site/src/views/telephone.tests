@@ -63,7 +63,7 @@ test "a call can be canceled, made and taken back by keyboard" {
   }
 
   for key in ["enter", "tab", "tab", "enter"] { tab.press(key) }
-  expect tab.is_focused(css("#call")) and tab.texts(css("#part-not_picked .name")) == ["Felix"]
+  expect tab.is_focused(css(".call")) and tab.texts(css("#part-not_picked .name")) == ["Felix"]
   tab.press("tab")
   expect tab.is_focused("Take back the call")
   tab.press("enter")
@@ -82,7 +82,7 @@ test "every choice can be reached, and then the call is in view, on a phone or a
   expect 0.0 <= last.x and last.x + last.width <= F64(width)
   expect 0.0 <= last.y and last.y + last.height <= F64(height)
   tab.click(css(".choice:focus"))
-  expect_in_plain_view(tab, "#call", height)
+  expect_in_plain_view(tab, ".call", height)
   expect not tab.overflows_horizontally(css("html"))
 }
 
@@ -92,7 +92,7 @@ test "the longest kind of call is read from its start, in a small window" {
   tab.resize(width, height)
   ring(tab, :took_boat, :danced)
   expect tab.count(css(".homecoming")) == 1
-  expect_in_plain_view(tab, "#call .request", height)
+  expect_in_plain_view(tab, ".call .request", height)
 }
 
 test "when the strangers hold every part, only one with more than they asked for can spare any" {
