@@ -62,14 +62,14 @@ h1, h2, h3 { font-weight: 400; letter-spacing: 0; }
 .mantel:has(.telephone, .call) { --diary-room: 33rem; }
 
 /* Monday's diary has a button, which has to stay clear of the bar when it has the focus. */
-.mantel:has(.smudge) { --diary-room: 28rem; scroll-padding-bottom: 7rem; }
+.mantel:has(.year-button) { --diary-room: 28rem; scroll-padding-bottom: 7rem; }
 
 /* Pressing it may shorten the page, and that mustn't move it. So the page keeps room to scroll, and
    its foot doesn't push this column up. */
-.mantel:has(.smudge) + #pages { min-height: 100dvh; }
+.mantel:has(.year-button) + #pages { min-height: 100dvh; }
 
 @media (width > 56.25rem) {
-  .mantel:has(.smudge) { margin-bottom: -100dvh; padding-bottom: 7rem; }
+  .mantel:has(.year-button) { margin-bottom: -100dvh; padding-bottom: 7rem; }
 }
 
 .sheaf { display: grid; grid-template-columns: minmax(0, 1fr); gap: 1.25rem; }

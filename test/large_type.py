@@ -7,8 +7,8 @@ sys.dont_write_bytecode = True
 from chromium import FOUR_GIFTS, open_tab
 
 MONDAY = {"morning": "monday"}
-TURN_AWAY, WELCOME, BED = ".choices button", ".choices .primary", ".diary .primary"
-YEAR, THINK_AGAIN = ".diary button", ".diary button:not(.primary)"
+TURN_AWAY, WELCOME = ".answer-buttons button", ".answer-buttons .primary"
+YEAR, BED, THINK_AGAIN = ".year-button", ".diary .primary", ".diary button:not(.primary)"
 
 
 def can_reach(tab, selector):
@@ -24,7 +24,7 @@ def play_a_week_by_mouse(tab):
     tab.open()
     tab.click(BED)
     assert can_reach(tab, ".gift") == [True] * 23
-    assert can_reach(tab, f"{YEAR}, .choices button") == [True] * 3
+    assert can_reach(tab, f"{YEAR}, .answer-buttons button") == [True] * 3
     assert not scrolls_sideways(tab)
     for year in [1968, 1963]:
         tab.click(YEAR)

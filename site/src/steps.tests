@@ -40,8 +40,8 @@ pub fn press_parts(tab: BrowserTab, parts: [Part]) {
 }
 
 // The bar's buttons, whose labels change with the stranger.
-pub const turn_away_button = ".choices button:first-child"
-pub const welcome_button = ".choices .primary"
+pub const turn_away_button = ".answer-buttons button:first-child"
+pub const welcome_button = ".answer-buttons .primary"
 
 pub fn turn_away(tab: BrowserTab) { tab.click(css(turn_away_button)) }
 

@@ -24,12 +24,12 @@ fn year_buttons(tab: BrowserTab) -> Int {
 
 test "only Monday morning's year is in doubt" {
   tab = open_tab("/")
-  var doubts = tab.texts(css(".smudge"))
+  var doubts = tab.texts(css(".doubt"))
   for _ in Day.all {
     tab.click("Go to bed")
-    doubts += tab.texts(css(".smudge"))
+    doubts += tab.texts(css(".doubt"))
     turn_away(tab)
-    doubts += tab.texts(css(".smudge"))
+    doubts += tab.texts(css(".doubt"))
   }
 
   expect doubts == ["The last figure is smudged. It could be 1963 or 1968."]
@@ -175,12 +175,12 @@ test "the year's button can be pressed again and again, and stays in view with t
 // stays where it was.
 fn read_without_moving(tab: BrowserTab, year: Int) {
   wait(1s)
-  before = tab.bounding_box(css(".diary button"))
+  before = tab.bounding_box(css(".year-button"))
   tab.pointer_down()
   tab.pointer_up()
   expect tab.texts(css("cite")) == ["— Felix, born {year}"]
-  expect tab.is_focused(css(".diary button"))
-  after = tab.bounding_box(css(".diary button"))
+  expect tab.is_focused(css(".year-button"))
+  after = tab.bounding_box(css(".year-button"))
   expect (after.x, after.y) == (before.x, before.y)
 }
 
@@ -204,9 +204,9 @@ const on_trial: List<List<Part>> = [
 
 // Pointing at the button by its name would first scroll it well clear of the bar.
 fn read_both_ways(tab: BrowserTab) {
-  (button, body) = (tab.bounding_box(css(".diary button")), tab.bounding_box(css("body")))
+  (button, body) = (tab.bounding_box(css(".year-button")), tab.bounding_box(css("body")))
   tab.point_at(css("body"), button.x + 50.0 - body.x, button.y + button.height / 2.0 - body.y)
-  expect tab.bounding_box(css(".diary button")) == button
+  expect tab.bounding_box(css(".year-button")) == button
   for year in [1968, 1963] { read_without_moving(tab, year) }
 }
 
@@ -216,7 +216,7 @@ test "the year's button stays under the pointer at any width, even right beside 
   width = each(320, 340, 360, 390, 540, 700, 901, 1100, 1280, 1440)
   tab.resize(width, 1000)
   if width <= 900 {
-    (button, bar) = (tab.bounding_box(css(".diary button")), tab.bounding_box(css(".answer")))
+    (button, bar) = (tab.bounding_box(css(".year-button")), tab.bounding_box(css(".answer")))
     tab.resize(width, (button.y + button.height + bar.height + 1.0).to_int_clamped(0, 2000))
   }
 

@@ -62,7 +62,7 @@ test "a phone shows all of the sentence about room, and both answers" {
   set_time_limit(120s)
   (width, height) = each((320, 568), (360, 740), (414, 800), (667, 375))
   tab = open_with_crowded_bar(width, height)
-  boxes = tab.bounding_boxes(css(".tally p, .choices button"))
+  boxes = tab.bounding_boxes(css(".tally p, .answer-buttons button"))
   expect boxes.size == 3 and not tab.overflows_horizontally(css(".tally p"))
   for box in boxes {
     expect 0.0 <= box.x and box.x + box.width <= F64(width)

@@ -65,9 +65,9 @@ view Smudge() {
     <div><Arrival day={:monday} reading={game.reading}/></div>
     <div class="unread"><Arrival day={:monday} reading={other}/></div>
   </div>
-  <p class="smudge">"The last figure is smudged. It could be 1963 or 1968."</p>
+  <p class="doubt">"The last figure is smudged. It could be 1963 or 1968."</p>
   <footer>
-    <button class="year small" on.click={presses.play(:read_year(other), event)}>
+    <button class="year-button small" on.click={presses.play(:read_year(other), event)}>
       "Read it as {other.year}"
     </button>
     <small>"Any part that no longer suits him goes back."</small>

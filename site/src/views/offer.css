@@ -21,7 +21,7 @@
 .outlook { flex: 1; }
 .outlook :global(.news) { display: flex; flex-wrap: wrap; gap: 0 .9rem; font-size: .84rem; line-height: 1.35; }
 .hint { color: var(--faint-ink); font-size: .9rem; }
-.choices { display: flex; flex: none; gap: .5rem; }
+.answer-buttons { display: flex; flex: none; gap: .5rem; }
 
 @media (forced-colors: active) {
   .slots .filled { background: CanvasText; }
@@ -35,7 +35,7 @@
   .tally.crowded { flex: 1 1 7rem; }
   .slots { gap: .125rem; }
   .slots i { width: .45rem; height: .7rem; }
-  .choices button { padding-inline: .55rem; font-size: .82rem; }
+  .answer-buttons button { padding-inline: .55rem; font-size: .82rem; }
 }
 
 @media (max-width: 37.5rem) {

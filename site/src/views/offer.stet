@@ -58,7 +58,7 @@ pub view AnswerBar(day: Day) {
         </p>
       }
     </div>
-    <div class="choices">
+    <div class="answer-buttons">
       <button on.click={presses.play(:turn_away, event)}>{fit("Turn [him] away", stranger)}</button>
       <button
         class="primary"
