@@ -1,4 +1,5 @@
 @import "stet/look";
+@import "./bars.css";
 
 @palette { color: #8f3a26; gray: warm }
 
@@ -18,12 +19,8 @@
   --ballpoint: #24408e;
 
   background: var(--cloth);
-
-  /* This keeps a focused button clear of the bar at the bottom. */
-  scroll-padding-bottom: 7rem;
 }
 
-.room button { scroll-margin-top: 7rem; }
 dialog { background: var(--paper); }
 
 body { background: none; }
@@ -33,7 +30,7 @@ h1, h2, h3 { font-weight: 400; letter-spacing: 0; }
 .room {
   max-width: 88rem;
   margin: 0 auto;
-  padding: 0 clamp(.75rem, 2.5vw, 2.5rem) 7rem;
+  padding: 0 clamp(.75rem, 2.5vw, 2.5rem) var(--foot-clear-of-bar);
   background: none;
   color: var(--chalk);
 }
@@ -53,7 +50,7 @@ h1, h2, h3 { font-weight: 400; letter-spacing: 0; }
   gap: 1rem;
   max-height: 100dvh;
   margin-inline: -.7rem;
-  padding: .75rem .7rem 5.5rem;
+  padding: .75rem .7rem var(--diary-clear-of-bar);
   overflow-y: auto;
   scrollbar-width: thin;
 }
@@ -62,14 +59,14 @@ h1, h2, h3 { font-weight: 400; letter-spacing: 0; }
 .mantel:has(.telephone, .call) { --diary-room: 33rem; }
 
 /* Monday's diary has a button, which has to stay clear of the bar when it has the focus. */
-.mantel:has(.year-button) { --diary-room: 28rem; scroll-padding-bottom: 7rem; }
+.mantel:has(.year-button) { --diary-room: 28rem; scroll-padding-bottom: var(--year-clear-of-bar); }
 
 /* Pressing it may shorten the page, and that mustn't move it. So the page keeps room to scroll, and
    its foot doesn't push this column up. */
 .mantel:has(.year-button) + #pages { min-height: 100dvh; }
 
 @media (width > 56.25rem) {
-  .mantel:has(.year-button) { margin-bottom: -100dvh; padding-bottom: 7rem; }
+  .mantel:has(.year-button) { margin-bottom: -100dvh; padding-bottom: var(--year-clear-of-bar); }
 }
 
 .sheaf { display: grid; grid-template-columns: minmax(0, 1fr); gap: 1.25rem; }
@@ -109,21 +106,6 @@ h1, h2, h3 { font-weight: 400; letter-spacing: 0; }
   .desk { grid-template-columns: minmax(0, 1fr); gap: 1rem; }
   .mantel { position: static; max-height: none; padding-bottom: 0; overflow: visible; }
   .mantel > .print { width: min(100%, 36rem); }
-  .room { padding-bottom: 11rem; }
-}
-
-/* On a phone the bar has a line for each person in the news. */
-@media (max-width: 37.5rem) {
-  :root { scroll-padding-bottom: 12rem; }
-}
-
-/* Pinned bars would fill a window this small, so they scroll with the page. Isolation keeps the
-   answer bar in front of the foot of Monday's column. */
-@media (width < 20rem) and (max-height: 32rem), (max-width: 37.5rem) and (max-height: 22rem), (max-height: 16rem) {
-  :root { scroll-padding-bottom: 0; }
-  .room { padding-bottom: 0; }
-  .room button { scroll-margin-top: 0; }
-  .room :is(.thumb-index, .answer) { position: static; isolation: isolate; }
 }
 
 @media (prefers-reduced-motion: reduce) {

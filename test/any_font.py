@@ -28,7 +28,7 @@ FONTS = [12, 16, 20, 24, 32]
 
 SURVEY = """() => {
   const pinned = all(".answer, .thumb-index")
-    .filter(bar => getComputedStyle(bar).position != "static");
+    .filter(bar => ["fixed", "sticky"].includes(getComputedStyle(bar).position));
   const scope = all("dialog[open]").length ? "dialog[open]" : "body";
   return {
     lost: all(`${scope} button`).filter(it => !reach(it)).map(it => it.ariaLabel ?? it.innerText),

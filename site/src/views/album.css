@@ -1,5 +1,4 @@
-/* The scroll margin clears the pinned tabs, even where the row of years wraps below them. */
-.story { padding: 1.5rem 1.75rem; scroll-margin-top: 5.5rem; }
+.story { padding: 1.5rem 1.75rem; scroll-margin-top: var(--story-clear-of-tabs); }
 .story > header { display: flex; align-items: center; gap: 1.75rem; margin-bottom: 1.25rem; }
 .story .print { flex: 0 0 46%; padding: 7px; box-shadow: 0 1px 5px #0005; rotate: -1.5deg; }
 .story:nth-of-type(even) .print { order: 1; rotate: 1.5deg; }

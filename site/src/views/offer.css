@@ -1,7 +1,7 @@
 .answer {
   position: fixed;
   inset: auto 0 0;
-  z-index: 3;
+  z-index: var(--bar-layer);
   display: flex;
   align-items: center;
   gap: .4rem 1.75rem;

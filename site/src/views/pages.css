@@ -1,7 +1,7 @@
 .thumb-index {
   position: sticky;
   top: 0;
-  z-index: 2;
+  z-index: var(--tabs-layer);
   display: flex;
   flex-wrap: wrap;
   align-items: center;
