@@ -1,5 +1,6 @@
 @import "stet/look";
 @import "./bars.css";
+@import "./monday.css";
 
 @palette { color: #8f3a26; gray: warm }
 
@@ -57,17 +58,6 @@ h1, h2, h3 { font-weight: 400; letter-spacing: 0; }
 
 .mantel > .print { justify-self: center; width: min(100%, max(20rem, (100dvh - var(--diary-room, 23rem)) * 1.45)); }
 .mantel:has(.telephone, .call) { --diary-room: 33rem; }
-
-/* Monday's diary has a button, which has to stay clear of the bar when it has the focus. */
-.mantel:has(.year-button) { --diary-room: 28rem; scroll-padding-bottom: var(--year-clear-of-bar); }
-
-/* Pressing it may shorten the page, and that mustn't move it. So the page keeps room to scroll, and
-   its foot doesn't push this column up. */
-.mantel:has(.year-button) + #pages { min-height: 100dvh; }
-
-@media (width > 56.25rem) {
-  .mantel:has(.year-button) { margin-bottom: -100dvh; padding-bottom: var(--year-clear-of-bar); }
-}
 
 .sheaf { display: grid; grid-template-columns: minmax(0, 1fr); gap: 1.25rem; }
 

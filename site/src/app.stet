@@ -29,7 +29,7 @@ view Page() {
         </p>
       }
       if game.hour == :reunion { <Reunion/> }
-      <div class="desk">
+      <div class="desk" class.monday-morning={game.hour == :morning(:monday)}>
         <div class="mantel" id={steering.mantel_id}>
           <div class="print"><Portrait cast={game.cast} newcomer={game.newcomer}/></div>
           if game.hour == :reunion { <Endings/> } else { <Diary/> }

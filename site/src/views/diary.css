@@ -11,16 +11,6 @@ blockquote {
 
 cite { color: var(--ink); font-style: normal; white-space: nowrap; }
 
-.readings { display: grid; }
-.readings > div { display: grid; grid-area: 1 / 1; align-content: start; gap: .5rem; }
-.unread { visibility: hidden; }
-
-/* Reading the year can make the bar taller, but it mustn't come between the button and a mouse. A
-   finger is left out, since its hover would linger. */
-@media not (pointer: coarse) {
-  .year-button:hover { position: relative; z-index: calc(var(--bar-layer) + 1); }
-}
-
 /* A thumbprint over the year's last figure, which can still be read through it. */
 .smudged::after {
   content: "";

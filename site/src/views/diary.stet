@@ -56,8 +56,8 @@ view Arrival(day: Day, reading: Reading) {
   </blockquote>
 }
 
-// Both readings share one button, so that it keeps the focus. The other reading's words take up
-// their room unseen, so that it keeps its place too.
+// Both readings share one button, so that it keeps the focus. site/monday.css keeps it in its
+// place, which is why the other reading's words are here too, unseen.
 view Smudge() {
   other = if game.reading == :as_1963 { Reading.as_1968 } else { :as_1963 }
 
