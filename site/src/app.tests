@@ -1,10 +1,11 @@
 import test_tabs { BrowserTab, css }
 import ./model { born_in, expect_age, expect_drawn, held_by, manner_of, solidity }
+import ./rules/calendar { Day, Hour }
 import ./rules/character { family }
 import ./rules/parts { Part }
 import ./rules/people { Person }
 import ./rules/plays { monday_with, play_at_random, play_leaving, play_to }
-import ./rules/week { Day, Hour, Week }
+import ./rules/week { Week }
 import ./steps { open_monday, open_week, play_week, press_parts }
 import ./words/anecdotes { role, telling }
 import ./words/manners { epithet, sketch }

@@ -3,10 +3,11 @@
 import test_tabs { BrowserTab, css }
 import ./art/looks { look_of }
 import ./art/poses { mouth }
+import ./rules/calendar { Day }
 import ./rules/call { Call }
 import ./rules/parts { Part, Streak }
 import ./rules/people { Person }
-import ./rules/week { Day, Week }
+import ./rules/week { Week }
 
 pub fn held_by(week: Week, person: Person) -> List<Part> {
   Part.all.filter(part => week.cast.holder(part) == person)

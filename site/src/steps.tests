@@ -1,12 +1,13 @@
 // Steps that the page's tests share.
 import json
 import test_tabs { BrowserTab, css, open_blank_tab, open_tab }
+import ./rules/calendar { Day, Hour }
 import ./rules/ending { Ending }
 import ./rules/parts { Part }
 import ./rules/people { Person }
 import ./rules/plays { gifts, hours }
 import ./rules/record { record_of }
-import ./rules/week { Day, Hour, Week }
+import ./rules/week { Week }
 import ./words/anecdotes { role }
 
 pub const slot_name = "room-in-the-photograph"

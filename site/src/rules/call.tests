@@ -1,7 +1,8 @@
 import ../model { held_by, possible_calls }
+import ./calendar { Day, Hour }
 import ./people { Reading }
 import ./plays { felix_four, felix_three, play_at_random, play_giving, tuesday_night }
-import ./week { Day, Hour, Week }
+import ./week { Week }
 
 fn rung(week: Week, call: Call) -> Week {
   var after = copy week

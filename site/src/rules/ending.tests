@@ -1,5 +1,5 @@
+import ./calendar { Day }
 import ./plays { play_to }
-import ./week { Day }
 
 test "every ending can be reached" (ending: Ending) {
   week = play_to(ending)

@@ -1,11 +1,12 @@
 // Ways through the week, one of them to each ending, for the tests of the rules and of the page.
 import json
 import random
+import ./calendar { Day, Hour }
 import ./ending { Ending }
 import ./parts { Part }
 import ./people { Person, Reading }
 import ./record { record_of }
-import ./week { Day, Hour, Week }
+import ./week { Week }
 
 // Every hour of the week, in order.
 pub const hours: List<Hour> =

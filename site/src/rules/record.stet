@@ -1,11 +1,12 @@
 // What's saved of a week. A saved Cast or Week that broke one claim couldn't be read at all, so
 // neither is saved. This plain record is played back through their rules instead.
 import json { Json }
+import ./calendar { Day, Hour }
 import ./call { Call }
 import ./cast { Cast, can_give_again, changes_only, same_holders, same_share }
 import ./parts { Part }
 import ./people { Person, Reading }
-import ./week { Day, Hour, Week, after_move }
+import ./week { Week, after_move }
 
 data Gift { part: Part, to: Person }
 Gift is Json

@@ -1,8 +1,9 @@
 // Whether the album still has room for a stranger, who can have one part in each story.
+import ./calendar { Day }
 import ./cast { Cast, changes_only }
 import ./parts { Anecdote, Part, suits }
 import ./people { Person }
-import ./week { Day, Move, Week, after_move }
+import ./week { Move, Week, after_move }
 
 // The stranger is trying on this part, or could be given it.
 fn is_held_or_open(cast: Cast, part: Part, stranger: Person) -> Bool {

@@ -1,53 +1,12 @@
 // The week: a stranger each morning, your answer by evening, perhaps a telephone call at night, and
 // the reunion on Sunday.
-import json { Json }
+import ./calendar { Day, Hour, is_slept_on }
 import ./call {
   Call, after_call, calls_about, comes_before, is_fair, moves_just, shares_after_call,
 }
 import ./cast { Cast, changes_only, other_shares_stay }
 import ./parts { Part, suits }
 import ./people { Person, Reading }
-
-// `asks` is the fewest parts that the day's stranger can live on.
-pub table Day | called: Str | stranger: Person | asks: Int {
-  monday      | "Monday"    | :felix           | 3
-  tuesday     | "Tuesday"   | :nell            | 4
-  wednesday   | "Wednesday" | :gus             | 5
-  thursday    | "Thursday"  | :iris            | 6
-  friday      | "Friday"    | :otto            | 7
-  saturday    | "Saturday"  | :vera            | 8
-}
-
-pub Day is Json
-
-// The rules about days cover every stranger, since each has one day and no sibling has any.
-pub proof fn each_stranger_has_a_day() {
-  claim every person: Person {
-    Day.all.count(day => day.stranger == person) == if person.is_stranger { 1 } else { 0 }
-  }
-}
-
-pub type Hour = prologue | morning(Day) | evening(Day) | reunion
-pub Hour is Json
-
-pub fn Hour.has_met(self, day: Day) -> Bool {
-  match self {
-    :prologue => false
-    :morning(today) | :evening(today) => Int(day) <= Int(today)
-    :reunion => true
-  }
-}
-
-pub fn Hour.has_answered(self, day: Day) -> Bool { @has_met(day) and self != :morning(day) }
-
-// You've gone to bed on this day's answer.
-spec fn is_slept_on(hour: Hour, day: Day) -> Bool {
-  match hour {
-    :prologue => false
-    :morning(today) | :evening(today) => Int(day) < Int(today)
-    :reunion => true
-  }
-}
 
 // A stranger has nothing before their day, and once answered, nothing or all that they asked for.
 spec fn fits_hour(cast: Cast, hour: Hour) -> Bool {

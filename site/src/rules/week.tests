@@ -1,6 +1,6 @@
+import json
 import random
 import ./ending { Ending }
-import ./parts { misfit }
 import ./plays { checksum, monday_with, play_at_random, play_to }
 
 test "a stranger can't be welcomed with too few parts, or slept on without an answer" {
@@ -59,21 +59,12 @@ test "six answers lead to the reunion" {
   expect week.hour == :reunion and week.turned_away().size == 6
 }
 
-test "every stranger suits enough anecdotes to be welcomed" (day: Day, reading: Reading) {
-  suited = Part.all.filter(part => misfit(day.stranger, part, reading) is none)
-  expect Set.of(suited.map(part => part.anecdote)).size > day.asks
-}
-
 test "nothing changes at the reunion" (ending: Ending, moves: List<Move>) {
   var week = play_to(ending)
   for move in moves + [:reconsider, :turn_away, :sleep] {
     week.play(move)
     expect week == play_to(ending)
   }
-}
-
-test "the strangers ask for 3 to 8 parts" {
-  expect Day.all.map(day => day.asks) == [3, 4, 5, 6, 7, 8]
 }
 
 test "Felix can't be welcomed on the strength of parts that another year took from him" {

@@ -1,7 +1,7 @@
 // A double click does what one click would, whatever its second half lands on.
 import test_tabs { BrowserTab, css, open_tab, role, wait }
+import ../rules/calendar { Hour }
 import ../rules/plays { play_to, tuesday_night }
-import ../rules/week { Hour }
 import ../steps { open_monday, open_week, press_parts, slot_name }
 
 with test_tabs

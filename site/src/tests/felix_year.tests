@@ -1,10 +1,10 @@
 // Felix's smudged year: what reading it changes, and then the button that reads it.
 import test_tabs { BrowserTab, css, open_tab, wait }
 import ../model { expect_age }
+import ../rules/calendar { Day }
 import ../rules/parts { Part }
 import ../rules/people { Person }
 import ../rules/plays { monday_with }
-import ../rules/week { Day }
 import ../steps {
   ask_for, expect_in_plain_view, expect_reload_changes_nothing, note_says, open_monday, open_week,
   press_parts, seated, turn_away, welcome,

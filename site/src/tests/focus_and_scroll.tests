@@ -1,7 +1,7 @@
 // What's in view, and what has the focus, when a morning, the reunion or a new week opens.
 import test_tabs { BrowserTab, css, open_tab }
+import ../rules/calendar { Day }
 import ../rules/plays { felix_three, play_to }
-import ../rules/week { Day }
 import ../steps { expect_in_plain_view, open_week, pass_until, ring, save_unheard, welcome }
 
 with test_tabs

@@ -1,12 +1,12 @@
 // The game in two tabs at once, and in a tab that has fallen behind the save.
 import json
 import test_tabs { css, open_tab, wait }
+import ../rules/calendar { Day, Hour }
 import ../rules/call { Call }
 import ../rules/plays {
   felix_three, monday_with, play_at_random, play_giving, play_to, tuesday_night,
 }
 import ../rules/progress { Progress }
-import ../rules/week { Day, Hour }
 import ../steps {
   ask_for, note_says, open_monday, open_week, press_parts, ring, save_unheard, slot_name,
   turn_away_button, welcome_button,

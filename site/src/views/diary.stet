@@ -1,9 +1,10 @@
 // Your diary, which says where the week has got to.
 import ../game
 import ../presses
+import ../rules/calendar { Day }
 import ../rules/people { Reading }
 import ../rules/room { forecast }
-import ../rules/week { Day, MadeCall }
+import ../rules/week { MadeCall }
 import ../steering
 import ../words/needs { foretelling }
 import ../words/news { call_news }

@@ -2,7 +2,7 @@
 import widgets/dialog
 import ../game
 import ../presses
-import ../rules/week { Day }
+import ../rules/calendar { Day }
 import ./help { Help }
 
 pub view Masthead() {

@@ -1,10 +1,10 @@
 // The morning's controls: a button on each part, and the bar where you give your answer.
 import ../game
 import ../presses
+import ../rules/calendar { Day }
 import ../rules/parts { Part }
 import ../rules/people { Person }
 import ../rules/room { scant_room }
-import ../rules/week { Day }
 import ../words/anecdotes { role }
 import ../words/needs { tally, too_little_room }
 import ../words/news { excuse }

@@ -1,9 +1,10 @@
 import test_tabs { css, open_tab }
 import ../model { born_in, expect_drawn, held_by, manner_of, solidity }
+import ../rules/calendar { Day }
 import ../rules/ending { Ending }
 import ../rules/people { Person, siblings }
 import ../rules/plays { play_at_random, play_leaving, play_to, play_welcoming }
-import ../rules/week { Day, Week }
+import ../rules/week { Week }
 import ../steps { open_monday, open_week, pass_until, play_week, seated, welcome }
 import ../words/manners { streak_name }
 import ../words/voice { names }

@@ -2,9 +2,9 @@
 // tests/call_outcomes.tests.
 import test_tabs { BrowserTab, css }
 import ../model { held_by, possible_calls }
+import ../rules/calendar { Day }
 import ../rules/people { Reading }
 import ../rules/plays { felix_three, play_at_random, play_giving, play_to, tuesday_night }
-import ../rules/week { Day }
 import ../steps {
   ask_for, expect_in_plain_view, open_week, open_with_ruth_fading, pass_until, ring,
 }

@@ -1,7 +1,7 @@
 // Sentences about the parts that a stranger needs, and how many stories have room for them.
+import ../rules/calendar { Day }
 import ../rules/people { Reading }
 import ../rules/room { Forecast }
-import ../rules/week { Day }
 import ./voice { fit }
 
 pub fn tally(day: Day, share: Int) -> Text {

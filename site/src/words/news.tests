@@ -1,6 +1,6 @@
 import ../model { held_by, manner_of }
+import ../rules/calendar { Day }
 import ../rules/plays { play_at_random }
-import ../rules/week { Day }
 
 test "the news compares each sibling with how they were that morning" (seed: u32, day: Day) {
   week = play_at_random(seed, :morning(day))

@@ -1,6 +1,6 @@
 // What your diary says of each day's stranger.
+import ../rules/calendar { Day }
 import ../rules/people { Reading }
-import ../rules/week { Day }
 
 pub table headline(day: Day) -> Str {
   :monday    => "A brother I never had"

@@ -1,5 +1,5 @@
+import ../rules/calendar { Day }
 import ../rules/people { siblings }
-import ../rules/week { Day }
 
 test "each stranger but Vera has two replies of their own, and each sibling a homecoming" {
   calls = [Call { part: :drove }, Call { part: :drove, exchange: :cooked }]
