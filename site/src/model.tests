@@ -65,7 +65,7 @@ pub fn possible_calls(week: Week, part: Part) -> List<Call> {
   :evening(today) = week.hour else return []
   day = Day.all[..Int(today)].first_where(it => it.stranger == week.cast.holder(part))
     else return []
-  if week.made is not none { return [] }
+  if week.made_call is not none { return [] }
 
   kept = held_by(week, day.stranger).filter(other => other != part)
   var calls = List<Call>()

@@ -37,9 +37,9 @@ spec fn lists_parts(gifts: [Gift], cast: Cast, stranger: Person) -> Bool {
 // strangers hold, and tonight's refused offer.
 spec fn is_record_of(record: Record, week: Week) -> Bool {
   is_same_time = record.hour == week.hour and record.reading == week.cast.reading
-  week.made is none and is_same_time and every day: Day {
+  week.made_call is none and is_same_time and every day: Day {
     lists_parts(record.gifts, week.cast, day.stranger)
-      and if week.hour == :evening(day) and week.refused is some(offered) {
+      and if week.hour == :evening(day) and week.refused_offer is some(offered) {
         lists_parts(record.offer, offered, day.stranger)
       }
   }
@@ -47,16 +47,16 @@ spec fn is_record_of(record: Record, week: Week) -> Bool {
 
 pub fn record_of(week: Week) -> Record {
   claim is_record_of(result, after_move(week, :take_back_call))
-  claim result.call == week.made?.call
+  claim result.call == week.made_call?.call
 
   var record = Record {
     hour: week.hour,
     reading: week.cast.reading,
     gifts: gifts_in(week.before_call()),
-    call: week.made?.call,
+    call: week.made_call?.call,
   }
 
-  if week.hour is :evening(day) and week.refused is some(offered) {
+  if week.hour is :evening(day) and week.refused_offer is some(offered) {
     record.offer = gifts_in(offered).filter(gift => gift.to == day.stranger)
   }
 
@@ -82,7 +82,7 @@ spec fn has_caught_up(cast: Cast, saved: Cast, days: Int) -> Bool {
 // The week has got as far as `saved` had on this day's night.
 spec fn has_same_night(week: Week, saved: Week, day: Day) -> Bool {
   has_caught_up(week.cast, saved.cast, Int(day) + 1)
-    and if saved.hour == :evening(day) { week.refused == saved.refused }
+    and if saved.hour == :evening(day) { week.refused_offer == saved.refused_offer }
 }
 
 // A call that the rules forbid is dropped whole.
@@ -107,11 +107,12 @@ pub fn Record.replay(self) -> Week {
 
 // A gift that the rules forbid is dropped, and a stranger who is left short is turned away.
 fn Record.replay_days(self) -> Week {
-  claim result.hour == @hour and result.made is none
+  claim result.hour == @hour and result.made_call is none
   claim result.cast.reading == if @hour == :prologue { Reading.as_1963 } else { @reading }
   claim every saved: Week {
     if is_record_of(self, saved) {
-      has_caught_up(result.cast, saved.cast, Day.all.size) and result.refused == saved.refused
+      has_caught_up(result.cast, saved.cast, Day.all.size)
+        and result.refused_offer == saved.refused_offer
     }
   }
 
@@ -123,7 +124,7 @@ fn Record.replay_days(self) -> Week {
     invariant every saved: Week {
       if is_record_of(self, saved) {
         has_caught_up(week.cast, saved.cast, at)
-          and if week.hour == saved.hour { week.refused == saved.refused }
+          and if week.hour == saved.hour { week.refused_offer == saved.refused_offer }
       }
     }
 
@@ -238,10 +239,10 @@ fn Record.replay_answer(self, edit week: Week, day: Day) {
     prove every saved: Week {
       if is_record_of(self, saved) and has_caught_up(old week.cast, saved.cast, Int(day)) {
         saved.cast.share(day.stranger) == 0
-          and if saved.hour == :evening(day) { saved.refused == some(week.cast) }
+          and if saved.hour == :evening(day) { saved.refused_offer == some(week.cast) }
       }
     } by {
-      if saved.hour == :evening(day) and saved.refused is some(offered) {
+      if saved.hour == :evening(day) and saved.refused_offer is some(offered) {
         is_whole_offer(old week.cast, week.cast, saved, offered, day)
       }
     }
@@ -255,7 +256,7 @@ pub proof fn reads_back(week: Week) {
   claim record_of(week).replay() == week
 
   uncalled = after_move(week, :take_back_call)
-  if week.made is some(made) {
+  if week.made_call is some(made) {
     again = after_move(uncalled, :ring(made.call))
     same_holders(again.cast, week.cast)
     prove again == week
@@ -283,7 +284,9 @@ proof fn is_unclaimed(cast: Cast, saved: Cast, part: Part, day: Day) {
 // A refused offer has the saved week's earlier gifts and no later ones, so once its own day has
 // caught up, the cast is the one that was refused.
 proof fn is_whole_offer(before: Cast, after: Cast, saved: Week, offered: Cast, day: Day) {
-  require saved.hour == :evening(day) and saved.refused == some(offered) and saved.made is none
+  require saved.hour == :evening(day)
+    and saved.refused_offer == some(offered)
+    and saved.made_call is none
   require has_caught_up(before, saved.cast, Int(day)) and after.reading == saved.cast.reading
   require if has_caught_up(before, offered, Int(day)) {
     has_caught_up(after, offered, Int(day) + 1)

@@ -39,7 +39,7 @@ test "an offer counts only on the night of a refusal" (seed: u32, hour: Hour, of
   week = play_at_random(seed, hour)
   edited = Record { ..record_of(week), offer: offer + gifts_in(play_to(:cuckoos).cast) }.replay()
   expect edited.cast == week.cast
-  if week.refused is none { expect edited == week }
+  if week.refused_offer is none { expect edited == week }
 }
 
 test "gifts that are too few for a welcome aren't taken for an offer" {
@@ -69,7 +69,7 @@ test "a call that's edited in is made whole or not at all" (seed: u32, hour: Hou
   for call in [Call { part }] + Part.all.map(exchange => Call { part, exchange }) {
     edited = Record { ..record_of(week), call }.replay()
     if possible_calls(week, part).has(call) {
-      expect edited.made?.call == some(call) and edited.before_call() == week.cast
+      expect edited.made_call?.call == some(call) and edited.before_call() == week.cast
     } else {
       expect edited == week
     }

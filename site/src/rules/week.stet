@@ -35,33 +35,38 @@ pub type Week {
   pub readonly hour: Hour = :prologue,
 
   // The cast as it was when tonight's stranger was turned away, in case you think again.
-  pub readonly refused: Cast? = none,
+  pub readonly refused_offer: Cast? = none,
 
   // Tonight's call and the cast just before it, in case you take it back.
-  pub readonly made: MadeCall? = none,
+  pub readonly made_call: MadeCall? = none,
 }
   claim fits_hour(@cast, @hour)
 
   // The night has had just the one call, which keeps the rules and moved just what was chosen.
-  claim if @made is some(made) {
+  claim if @made_call is some(made) {
     fits_hour(made.before, @hour)
       and may_call(made.before, @hour, made.call)
       and moves_just(made.before, @cast, made.call)
   }
 
   // An offer is kept just for the night of its refusal, and differs only by that stranger's parts.
-  claim (@refused is not none) == (@hour is :evening(day) and @cast.share(day.stranger) == 0)
-  claim if @refused is some(offered) and @hour is :evening(day) {
+  claim (@refused_offer is not none) == (@hour is :evening(day) and @cast.share(day.stranger) == 0)
+  claim if @refused_offer is some(offered) and @hour is :evening(day) {
     every part: Part {
       holder = offered.holder(part)
-      answered = if @made is some(made) { made.before.holder(part) } else { @cast.holder(part) }
+      answered = if @made_call is some(made) {
+        made.before.holder(part)
+      } else {
+        @cast.holder(part)
+      }
+
       answered == if holder == day.stranger { part.sibling } else { holder }
     }
   }
 
   // Felix has one year of birth at a time, and every week begins with 1963.
-  claim if @refused is some(offered) { offered.reading == @cast.reading }
-  claim if @made is some(made) { made.before.reading == @cast.reading }
+  claim if @refused_offer is some(offered) { offered.reading == @cast.reading }
+  claim if @made_call is some(made) { made.before.reading == @cast.reading }
   claim if @hour == :prologue { @cast.reading == :as_1963 }
 
   // Once you sleep on it, it's for good, whatever moves are added later.
@@ -175,7 +180,7 @@ pub fn Week.welcome(edit self) {
 // Whatever the stranger was trying on goes back to the siblings.
 pub fn Week.turn_away(edit self) {
   claim if old @hour is :morning(day) {
-    @hour == :evening(day) and @refused == some(old @cast) and every part: Part {
+    @hour == :evening(day) and @refused_offer == some(old @cast) and every part: Part {
       holder = (old @cast).holder(part)
       @cast.holder(part) == if holder == day.stranger { part.sibling } else { holder }
     }
@@ -184,7 +189,7 @@ pub fn Week.turn_away(edit self) {
   }
 
   day = @asking() else return
-  @refused = @cast
+  @refused_offer = @cast
   @cast = @cast.without(day.stranger)
   proof other_shares_stay(old @cast, @cast, day.stranger)
   @hour = :evening(day)
@@ -192,23 +197,24 @@ pub fn Week.turn_away(edit self) {
 
 // The cast without tonight's call, if there's been one.
 pub fn Week.before_call(self) -> Cast {
-  if @made is some(made) { made.before } else { @cast }
+  if @made_call is some(made) { made.before } else { @cast }
 }
 
 // The day of the stranger who holds this part, if you can ring them now.
 pub fn Week.day_to_ring(self, part: Part) -> Day? {
   claim every day: Day {
     is_earlier = @hour is :evening(today) and Int(day) < Int(today)
-    (result == some(day)) == (is_earlier and @made is none and @cast.holder(part) == day.stranger)
+    (result == some(day))
+      == (is_earlier and @made_call is none and @cast.holder(part) == day.stranger)
   }
 
   :evening(today) = @hour else return none
-  if @made is not none { return none }
+  if @made_call is not none { return none }
   Day.all.first_where(day => Int(day) < Int(today) and @cast.holder(part) == day.stranger)
 }
 
 fn Week.allows(self, call: Call) -> Bool {
-  claim result == (@made is none and may_call(@cast, @hour, call))
+  claim result == (@made_call is none and may_call(@cast, @hour, call))
 
   day = @day_to_ring(call.part) else return false
   after_call(@cast, call, day.asks) is not none
@@ -217,7 +223,7 @@ fn Week.allows(self, call: Call) -> Bool {
 // The ways in which you can ask for a part back now.
 pub fn Week.calls_for(self, part: Part) -> List<Call> {
   claim every call: Call {
-    result.has(call) == (call.part == part and @made is none and may_call(@cast, @hour, call))
+    result.has(call) == (call.part == part and @made_call is none and may_call(@cast, @hour, call))
   }
 
   claim every later in 0..result.size {
@@ -228,10 +234,12 @@ pub fn Week.calls_for(self, part: Part) -> List<Call> {
 }
 
 pub fn Week.can_call(self) -> Bool {
-  claim result == (@made is none and any call: Call { may_call(@cast, @hour, call) })
+  claim result == (@made_call is none and any call: Call { may_call(@cast, @hour, call) })
 
   prove every part: Part {
-    if @calls_for(part).first() is some(call) { @made is none and may_call(@cast, @hour, call) }
+    if @calls_for(part).first() is some(call) {
+      @made_call is none and may_call(@cast, @hour, call)
+    }
   }
 
   Part.all.any(part => not @calls_for(part).is_empty())
@@ -239,9 +247,9 @@ pub fn Week.can_call(self) -> Bool {
 
 // A call that breaks any rule does nothing at all.
 pub fn Week.ring(edit self, call: Call) {
-  claim @hour == old @hour and @refused == old @refused
-  claim if old @made is none and may_call(old @cast, @hour, call) {
-    @made == some(MadeCall { call, before: old @cast }) and moves_just(old @cast, @cast, call)
+  claim @hour == old @hour and @refused_offer == old @refused_offer
+  claim if old @made_call is none and may_call(old @cast, @hour, call) {
+    @made_call == some(MadeCall { call, before: old @cast }) and moves_just(old @cast, @cast, call)
   } else {
     identical(self, old self)
   }
@@ -249,15 +257,15 @@ pub fn Week.ring(edit self, call: Call) {
   day = @day_to_ring(call.part) else return
   after = after_call(@cast, call, day.asks) else return
   proof shares_after_call(@cast, after, call)
-  @made = MadeCall { call, before: @cast }
+  @made_call = MadeCall { call, before: @cast }
   @cast = after
 }
 
 pub fn Week.take_back_call(edit self) {
-  claim @hour == old @hour and @refused == old @refused
-  claim @made is none and identical(@cast, (old self).before_call())
+  claim @hour == old @hour and @refused_offer == old @refused_offer
+  claim @made_call is none and identical(@cast, (old self).before_call())
 
-  made = @made.take() else return
+  made = @made_call.take() else return
   proof shares_after_call(made.before, @cast, made.call)
   @cast = made.before
 }
@@ -265,12 +273,12 @@ pub fn Week.take_back_call(edit self) {
 // An answer can be changed until you've slept on it. The call is undone, and a refused offer comes
 // back.
 pub fn Week.reconsider(edit self) {
-  claim identical(@cast, (old @refused) else (old self).before_call())
+  claim identical(@cast, (old @refused_offer) else (old self).before_call())
   claim @hour == if old @hour is :evening(day) { Hour.morning(day) } else { old @hour }
 
   :evening(day) = @hour else return
   @take_back_call()
-  if @refused.take() is some(offered) { @cast = offered }
+  if @refused_offer.take() is some(offered) { @cast = offered }
   proof other_shares_stay((old self).before_call(), @cast, day.stranger)
   @hour = :morning(day)
 }
@@ -286,8 +294,8 @@ pub fn Week.sleep(edit self) {
     :morning(_) | :reunion => @hour == old @hour
   }
 
-  @refused = none
-  @made = none
+  @refused_offer = none
+  @made_call = none
   @hour = match @hour {
     :prologue => :morning(:monday)
     :evening(day) => if Day.all.get(Int(day) + 1) is some(next) { :morning(next) } else { :reunion }
@@ -314,7 +322,7 @@ pub fn Week.play(edit self, move: Move) {
     is_rung = match move {
       :ring(call) => (old @cast).holder(call.part) == day.stranger
       :take_back_call | :reconsider =>
-        old @made is some(made) and made.before.holder(made.call.part) == day.stranger
+        old @made_call is some(made) and made.before.holder(made.call.part) == day.stranger
       else => false
     }
 
@@ -331,8 +339,8 @@ pub fn Week.play(edit self, move: Move) {
 
   // A call is made just when the rules allow it, and then moves just what was chosen.
   claim if move is :ring(call) {
-    if old @made is none and may_call(old @cast, old @hour, call) {
-      @made is not none and moves_just(old @cast, @cast, call)
+    if old @made_call is none and may_call(old @cast, old @hour, call) {
+      @made_call is not none and moves_just(old @cast, @cast, call)
     } else {
       self == old self
     }
@@ -413,7 +421,7 @@ pub proof fn answers_can_be_undone(morning: Week, answer: Move) {
 pub proof fn calls_can_be_undone(night: Week, call: Call) {
   spec called = after_move(night, :ring(call))
 
-  require night.made is none
+  require night.made_call is none
 
   claim after_move(called, :take_back_call) == night
   claim after_move(called, :reconsider) == after_move(night, :reconsider)
@@ -421,7 +429,7 @@ pub proof fn calls_can_be_undone(night: Week, call: Call) {
 
 // Vera has no answers to give, since there's no night after hers.
 pub proof fn vera_is_never_rung(week: Week) {
-  claim if week.made is some(made) { made.before.holder(made.call.part) != :vera }
+  claim if week.made_call is some(made) { made.before.holder(made.call.part) != :vera }
 }
 
 // This is only for claims, which can't call a method that edits.

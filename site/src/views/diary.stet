@@ -87,7 +87,7 @@ view Evening(day: Day) {
     <h2>"There never was any {day.stranger.called}"</h2>
     <p>{after_refusal(day)}</p>
   }
-  if game.week.made is some(made) { <Conversation made={made}/> }
+  if game.week.made_call is some(made) { <Conversation made={made}/> }
   if game.week.can_call() {
     <p class="telephone">
       "I could make one call tonight, to someone I welcomed on an earlier day, and ask for a part "

@@ -26,7 +26,7 @@ test "the news compares each sibling with how they were that morning" (seed: u32
 
 test "a call's news compares just before it with just after" (seed: u32, day: Day) {
   after = play_at_random(seed, :evening(day), calls: true)
-  made = after.made else return
+  made = after.made_call else return
   var before = copy after
   before.take_back_call()
 
