@@ -12,8 +12,57 @@ pub type Move =
   | ring(Call)
   | take_back_call
 
-// A move that doesn't belong to the hour does nothing.
+// A move that doesn't belong to the hour does nothing. The claims go through a day in order, from
+// the morning to the night, and end with what stays true of an answer afterwards.
 pub fn Week.play(edit self, move: Move) {
+  // In the morning, each move does what it's named for, and touches no other stranger's parts.
+  claim if old @hour is :morning(day) {
+    stranger = day.stranger
+    match move {
+      :give(part) => if (old @cast).obstacle(part, stranger) is none {
+        @cast.holder(part) == stranger
+      }
+      :take_back(part) => @cast.holder(part) != stranger
+      :read_year(_) => @hour == old @hour
+      :welcome =>
+        identical(@cast, old @cast) and (@hour == :evening(day)) == (old self).can_welcome()
+      :turn_away => @hour == :evening(day) and @cast.share(stranger) == 0
+      :reconsider | :sleep | :ring(_) | :take_back_call => self == old self
+    }
+  }
+
+  claim if old @hour is :morning(day) { changes_only(old @cast, @cast, day.stranger) }
+
+  // Felix's year changes only by reading it on Monday morning, which always works. He then keeps
+  // just those of his parts that still suit him, and no other part moves.
+  claim if move is :read_year(reading) and old @hour == :morning(:monday) {
+    @cast.reading == reading and every part: Part {
+      holder = (old @cast).holder(part)
+      is_lost = holder == :felix and not suits(:felix, part, reading)
+      @cast.holder(part) == if is_lost { part.sibling } else { holder }
+    }
+  } else {
+    @cast.reading == old @cast.reading and (move is not :read_year(_) or self == old self)
+  }
+
+  // At night, a call is made just when the rules allow it, and then moves just what was chosen.
+  claim if move is :ring(call) {
+    if old @made_call is none and may_call(old @cast, old @hour, call) {
+      @made_call is not none and moves_just(old @cast, @cast, call)
+    } else {
+      self == old self
+    }
+  }
+
+  // Thinking again reopens the morning, and no other move does.
+  claim if old @hour is :evening(day) { (@hour == :morning(day)) == (move == :reconsider) }
+
+  // Only sleep makes an answer final, and only one day's at a time.
+  claim every day: Day {
+    is_tonight = move == :sleep and old @hour == :evening(day)
+    is_slept_on(@hour, day) == (is_slept_on(old @hour, day) or is_tonight)
+  }
+
   // While a stranger's answer stands, they neither lose a part nor gain one, unless this move makes
   // or undoes a call to them.
   claim every day: Day {
@@ -34,54 +83,6 @@ pub fn Week.play(edit self, move: Move) {
     was_welcomed = (old @hour).has_answered(day) and (old @cast).share(day.stranger) > 0
     if was_welcomed { @cast.share(day.stranger) >= day.asks }
   }
-
-  // A call is made just when the rules allow it, and then moves just what was chosen.
-  claim if move is :ring(call) {
-    if old @made_call is none and may_call(old @cast, old @hour, call) {
-      @made_call is not none and moves_just(old @cast, @cast, call)
-    } else {
-      self == old self
-    }
-  }
-
-  // Felix's year changes only by reading it on Monday morning, which always works. He then keeps
-  // just those of his parts that still suit him, and no other part moves.
-  claim if move is :read_year(reading) and old @hour == :morning(:monday) {
-    @cast.reading == reading and every part: Part {
-      holder = (old @cast).holder(part)
-      is_lost = holder == :felix and not suits(:felix, part, reading)
-      @cast.holder(part) == if is_lost { part.sibling } else { holder }
-    }
-  } else {
-    @cast.reading == old @cast.reading and (move is not :read_year(_) or self == old self)
-  }
-
-  // Only sleep makes an answer final, and only one day's at a time.
-  claim every day: Day {
-    is_tonight = move == :sleep and old @hour == :evening(day)
-    is_slept_on(@hour, day) == (is_slept_on(old @hour, day) or is_tonight)
-  }
-
-  // A morning's moves touch no other stranger's parts.
-  claim if old @hour is :morning(day) { changes_only(old @cast, @cast, day.stranger) }
-
-  // Each move does what it's named for, when it belongs to the hour.
-  claim if old @hour is :morning(day) {
-    stranger = day.stranger
-    match move {
-      :give(part) => if (old @cast).obstacle(part, stranger) is none {
-        @cast.holder(part) == stranger
-      }
-      :take_back(part) => @cast.holder(part) != stranger
-      :read_year(_) => @hour == old @hour and (day == :monday or self == old self)
-      :welcome =>
-        identical(@cast, old @cast) and (@hour == :evening(day)) == (old self).can_welcome()
-      :turn_away => @hour == :evening(day) and @cast.share(stranger) == 0
-      :reconsider | :sleep | :ring(_) | :take_back_call => self == old self
-    }
-  }
-
-  claim if old @hour is :evening(day) { (@hour == :morning(day)) == (move == :reconsider) }
 
   // Nothing but thinking again on its own night gives a part to a stranger who was turned away.
   claim every day: Day {
