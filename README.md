@@ -1,211 +1,212 @@
 # Room in the Photograph
 
-A short story game in a web page. Mum turns seventy on Sunday, and on each of the six mornings
-before it a stranger appears in the family portrait. To welcome one, give them parts that your real
-siblings played in the album's twelve anecdotes. The stories, their snapshots and everyone's
-characters are rewritten as you go.
+This is a short story game in a web page, about the parts that a family hands out and what they make
+of people. Mum turns seventy on Sunday, and on each of the six mornings before it a stranger appears
+in the family portrait. To welcome one, you give them parts that your four real siblings played in
+the album's twelve stories, and the stories and everyone's characters are rewritten.
 
 Some parts are burdens, so you can free Danny from being the one who broke the window. But whoever
 takes it has to live with it, and Danny fades a little. The last chapter is a reunion of whoever
-remains, with six endings.
+remains, and it has six endings.
 
-Press **Give to…** beside a part, in the album or on a character's card. Then welcome the stranger
-or turn them away. You can think again until you go to bed, so you can read both nights before you
-choose. The browser keeps your place, and the page tells you if that can't be saved or read.
+## A first Monday
 
-The last figure of Felix's year is smudged. Every week begins with 1963, and on Monday morning you
-can press **Read it as 1968**, and back again, until you answer. The year that you read is the year
-that he was born, so it decides which parts suit him, his age in every story and picture, and his
-seat at the reunion. Once you've slept on Monday, it stays for the rest of the week.
+You need Stet, and Node 22.15 or later. Run this in the project's folder:
 
-Each night you may make one call, to a stranger whom you welcomed on an earlier day. Press **Ask for
-it back** beside one of their parts, and choose what they get in exchange. The part returns to its
-real sibling, even one who had vanished. You can take the call back until you go to bed. From Monday
-to Friday, the diary also says who is coming tomorrow, and how many stories have room for them.
+    stet run --watch
 
-    stet run --watch    # serves it at http://127.0.0.1:8080
-    stet test           # needs Node 22.15 or later, and Chromium for a few tests
-    stet test --scripts # also runs test/, which needs Python 3.10 or later, and Chromium
-    stet prove
-    stet release        # writes the site to site/dist
+1. Open http://127.0.0.1:8080, and press **Go to bed**. It's Monday morning, Felix is in the
+   photograph, and the bar at the foot of the window says "Felix needs 3 parts".
+2. In the album, press **Give to Felix** beside the one who broke the window (1971), the one who
+   drove (1980) and the one who cooked (1992). The bar now says "Felix has 3 parts", and gives this
+   news:
 
-It's written in Stet, whose pages are experimental. It has only been tried in Chromium.
+   > Ruth becomes the daredevil, with 7 parts left.
+   > Danny is still the black sheep, with 8 parts left.
+   > Felix becomes the responsible one.
+
+3. Press **Welcome Felix**, and the diary says "There has always been Felix". You can then press
+   **Think again**, or **Go to bed** and meet Nell.
+
+The browser keeps your place, so if you've played before, press **Start over** first.
 
 ## The rules
 
-These are proved for every sequence of moves, including while a stranger is trying parts on. A move
-is giving or returning a part, reading Felix's year, answering, thinking again, making or taking
-back a call, or going to bed. Starting over and living the week again begin a new week.
+These always hold, even while a stranger is only trying parts on, apart from the known limits that
+are listed further down. The ones in bold matter most.
 
-**Parts**
+### Parts
 
 - **Every part belongs to exactly one person, who was alive and of a suitable age that year.**
-  Nobody has two parts in one anecdote. Each part's ages fit its story, so the driver is at least
-  17, the baby is at most 2, and a grown-up gives the speech.
+  Nobody has two parts in one story. Each part's ages fit its story, so the driver is at least 17
+  and the baby is at most 2.
+- Someone counts as alive in the years of their birth and their death. Iris died in 1989 and can
+  have no later part, but if you welcome her she comes to the reunion anyway.
+- You hold no parts, since you always held the camera. Mum and Dad hold none either.
 - The morning's stranger can take a part exactly when a real sibling holds it, it suits them, and
-  they aren't in that anecdote already. If they can't, the reason is a true one. They can give it
-  back that morning. Parts never pass between real siblings.
-- A stranger has no parts before their day. Turning one away returns just their parts.
+  they aren't in that story already. Otherwise you're given a true reason. They can give it back
+  that morning, and parts never pass between real siblings.
+
+### Strangers and room
+
+- The strangers ask for 3, 4, 5, 6, 7 and 8 of the 36 parts, so welcoming all six costs a sibling.
+  They have no parts before their day, and turning one away returns just their parts.
 - **Someone you've welcomed never has fewer parts than they asked for,** for as long as that answer
   stands, whatever calls you make.
-- **A stranger has too little room exactly when no choice of parts that morning could welcome
-  them.** Their room is the most parts that they could have, one to a story. If it's too little, it
-  stays the same all morning.
-- **The room that's foretold at bedtime is the room that the morning finds.** There's a forecast on
-  just the nights from Monday to Friday.
+- A story has room for a stranger who is trying on one of its parts, or could be given one. **They
+  have too little room exactly when no choice of parts that morning could welcome them.** The bar
+  then says so all morning, in place of its count and its hint, but parts can still be tried on.
+- From Monday night to Friday night, the diary says who is coming and how many stories have room.
+  **The room that's foretold at bedtime is the room that the morning finds.**
 
-**Felix's year**
+### Felix's year
 
-- **Felix has one year of birth at a time,** which is 1963 when a week begins. Every rule here goes
-  by it, and nobody else's year depends on it. With either year, there's room to welcome him.
-- You can change it on Monday morning, and at no other time. Any of his parts that no longer suit
-  him then go back to their siblings, and no other part moves.
+- The last figure of Felix's year is smudged, but **he has one year of birth at a time.** It decides
+  which parts suit him, his age in every story and picture, and his seat. Nobody else's year depends
+  on it, and either year leaves room to welcome him.
+- Every week begins with 1963. On Monday morning, and at no other time, you can read it as 1968 and
+  back again. Any of his parts that no longer suit him then go back to their siblings, as the diary
+  warns, and no other part moves.
 - **Once you've slept on Monday, his year stays as it is until a new week begins.**
 
-**Calls, and changing your mind**
+### Calls
 
-- Each night you can make one call, for a part that a stranger from an earlier day holds. So Vera is
-  never rung, since hers is the last night.
+- Each night you can make one call, by pressing "Ask for it back" beside a part that a stranger
+  from an earlier day holds. So Vera, who comes last, is never rung. The part returns to its real
+  sibling, even one who had vanished.
 - In exchange you can give any part that a sibling holds, if it suits the stranger and wouldn't be
   their second in one story. You can give nothing only if they have more parts than they asked for.
-  The choices are just those, with nothing first and then the album's order.
+- The choices are just those, with nothing first and then the album's order. A choice is marked when
+  it's the only part that its sibling now holds.
+- The diary offers a call only if some part can be asked for. Once you've made it, no part has a
+  button or says that it can't be spared.
+
+### Changing your mind
+
 - **Taking back a call leaves the night just as it was. Thinking again leaves the morning just as it
-  was,** whichever the answer, and whether or not you've made a call. Once you've turned a stranger
-  away they hold no part, and what you offered them is remembered only for that night.
-- **Once you sleep on it, it's for good.** That day never comes round again that week, and its
-  answer stands. **Its stranger's parts change only by a call to them, which moves just the parts
-  that you chose.** Going to bed skips no day, and does nothing until you've answered.
+  was,** whichever the answer, and whether or not you've made a call. So a stranger whom you turned
+  away holds nothing that night, but gets your offer back if you think again, however small it was.
+- **Once you sleep on it, it's for good.** That day never comes round again that week, its answer
+  stands, and a refused offer is forgotten. **Its stranger's parts then change only by a call to
+  them, which moves just the parts that you chose.**
+- Going to bed skips no day, and you can't until you've answered.
 
-**Characters and the reunion**
+### Characters and the reunion
 
-- **A person's manner follows from the parts they now hold.** It's the kind of part that they have
-  most of, and a burden wins a tie. Their undertone is the next strongest kind. The parts that
-  they're described by are their own.
-- **Nobody vanishes while holding a part.** Anyone with a part is at least 28% solid, is on the
-  reunion's guest list once, and has a seat in the plan of the table. Nobody else is a guest, and
-  the empty chairs are just those of the siblings with no parts. A sibling with fewer parts is
-  always fainter.
-- You get the one ending that describes the family: who has come, who is lost and who is burdened.
-  An ending is found only by reaching it, stays found, and counts once.
+- **A person's manner follows from the parts that they now hold.** It's the kind of part that they
+  have most of, and their undertone is the next strongest. A burden wins a tie, and any other tie
+  goes to the first kind in "How it works". The parts that describe a person are their own.
+- **Nobody vanishes while holding a part.** Anyone with a part is at least 28% solid, is a guest at
+  the reunion once, and has a seat. Nobody else is a guest, and the empty chairs are just those of
+  the siblings with no parts. A sibling with fewer parts is always fainter.
+- You get the one ending that describes who has come, who is lost and who is burdened. An ending is
+  found only by reaching it, counts once, and stays found in later weeks.
+- You can start over once you've confirmed it, and live the week again only from the reunion. Each
+  begins a new week, and keeps nothing but your endings.
 
-**The save**
+### The save, and other tabs
 
-- A saved week reads back as the same week, with its call and Felix's year. Any save that can be
-  read, even one that's been edited by hand, gives a week that keeps the rules about who holds what.
-- A move is ignored if another tab has changed the week that it was meant for. Starting over and
-  living the week again aren't moves, so they can erase a week that this tab hasn't shown yet.
-- Starting over and living the week again both keep your endings. Living the week again does nothing
-  before the reunion.
-- The page saves only for a move or a new week, and starts over only after you've confirmed that.
+- The page saves only for a move or a new week, and a saved week reads back as the same week. It
+  tells you if it can't save.
+- Any save that can be read keeps the rules, even if it was edited by hand. A gift or an offered
+  part that breaks one is dropped, and tonight's call is dropped whole. Earlier calls are saved as
+  gifts.
+- A save with no year opens with 1963, and so does any save from before Monday. A refusal that was
+  saved without its offer reopens with no parts.
+- A field that the page doesn't know is skipped without a word, since a later version may have added
+  it. A save with a value that can't be read is set aside whole, and you're told.
+- Every tab shows the same week. If one has fallen behind, a move there only brings it up to date.
+  It may first show a call's old choices, which otherwise close when another tab changes the week.
 
-### Where the proofs stop
+### The window
 
-The last rule rests on Stet's experimental model of pages. The others are about the functions in
-site/src/rules, and no proof says what the page draws or how it words things.
+- Every morning opens on the top of the photograph, even after thinking again. Any other tab scrolls
+  there too, and keeps its focus. A reload keeps your place on the page.
+- Choosing a year takes the focus to its story. A call's choices open with the focus on Cancel, and
+  making the call takes the focus to its entry in the diary.
+- The second half of a double click makes no move. The year's button, and a gift's button in the
+  album, stay under the mouse when they're pressed.
+- The tabs and the answer bar never cover the album's focused button, and in a very small window
+  they scroll with the page. A larger font is laid out as a smaller window is.
+- With forced colours, the row of years has a dot for a part that the stranger could take, a square
+  for one that's been given away, and a dash for any other.
 
-The proofs take the story's facts as given: the years of births, deaths and anecdotes, who really
-played each part, its kind, which kinds are burdens, and how many parts each stranger asks for. The
-ages that fit a story are a judgment, which `is_believable` sets down loosely.
+## What is proved, and what is only tested
 
-They trust the browser to keep the save. If two tabs save at the same instant, one move may be lost,
-and an ending stays found only while the save can be read.
+The proofs cover every sequence of moves. They're about the functions in site/src/rules, so what the
+page draws and says, and which move each button makes, are only tested.
 
-These things are only tested:
+- **Parts.** It's proved who may hold and take a part, and that the reason for refusing one is true.
+  The list of who fits each part, and the names and ages in the tellings and snapshots, are tested.
+- **Strangers and room.** It's proved that a stranger keeps as many parts as they asked for, that
+  too little room is final, and that the forecast comes true. The bar, the news and the forecast's
+  words are tested.
+- **Felix's year.** It's proved when the year can change, and which parts go back. That the whole
+  page agrees on his year is tested.
+- **Calls.** It's proved which calls are allowed, in what order they come, and what each one moves.
+  The buttons, the mark on a last part and the call's news are tested.
+- **Changing your mind.** All of these rules are proved.
+- **Characters and the reunion.** It's proved what each person's manner is, how they fade, who has a
+  seat and which ending you get. The pictures, the cards and the reunion are compared with a plain
+  model. It's also only tested that the seats are in order, that nobody has two, and that all six
+  endings can be reached.
+- **The save.** It's proved that a week reads back, that any readable save keeps the rules about who
+  holds what, that an out-of-date move is ignored, and that a new week keeps your endings. So is
+  when the page saves and that it asks before starting over, though that rests on Stet's
+  experimental model of pages. Old saves, damaged saves and the notices are tested.
+- **The window.** All of this is only tested, in a range of windows and font sizes.
+- **The writing.** Tests look for blanks, and for words that would make two passages clash. How the
+  pictures look, and whether the words suit each ending, have only been checked by eye.
 
-- That the photograph, snapshots, cards and reunion show the right people, as solid as they should
-  be and with the right expression. They're read back and compared with a plain model, for every
-  number of parts that a sibling can have, and for a fixed set of random weeks.
-- That the whole page agrees on Felix's year: his note, his card, the tellings, his height in the
-  photograph and snapshots, and his seat. That the year's button keeps the focus, and stays in view
-  in four sizes of window.
-- That the year's button stays under the mouse when it's pressed, in ten widths of window and at the
-  foot of the page, even when parts go back. So does a gift's button in the album, where it's beside
-  its telling. In a narrow window it's below the telling, and moves with it.
-- That with 1963 every move does what it did before the year was smudged. Eight runs of 300 random
-  moves are compared with what the older rules made of them.
-- That each move's button makes the move that it names, on the week that's showing. So in an
-  out-of-date tab it only brings the tab up to date, and the second half of a double click does
-  nothing.
-- That you're told of a save that can't be read, and that the browser keeps a copy of its text.
-- That the bar tells of too little room just when that's so, in the right words, and that four
-  sizes of phone show all of that sentence and both answers. In a very short window, the bar is at
-  the foot of the page instead.
-- That a save from before offers, calls or Felix's year were kept still opens, with its endings, and
-  that a call which is edited to break a rule is dropped whole.
-- That the night's buttons and choices show just the calls that are allowed, and the diary the right
-  forecast. That a call works by keyboard, and in four sizes of window.
-- That a choice says so just when it's a sibling's last part, and that the choices line up on a desk.
-- That a call's news is true, and that the news of the night's welcome stays as it was.
-- That the bars never cover the album's focused button, in seven shapes of window.
-- That a font size from 12 to 32 works as the usual one does in a window that's in proportion. Nine
-  screens are tried in seven windows with five sizes. Every button can be scrolled clear, nothing
-  runs off the side, and the bars cover no more of the window.
-- That every morning opens on the top of the photograph, in eight shapes of window, whether you went
-  to bed, thought again or played in another tab.
-- That with forced colours, light or dark, the row of years has a dot for a part that the stranger
-  could take, a square for one that's been given away and a dash for any other. That filled slots
-  look filled, and that the instructions name no colour that has gone.
-- That choosing a year puts the focus on its story, so that Tab goes on from there, and that the
-  story's top is clear of the tabs in seven widths of window.
-- Exactly who can hold each part, and at what age.
-- The order of the seats, and that nobody has two.
-- That each telling names the right person and leaves no blank, and that the diary, the sketches and
-  each guest's conduct follow from the parts.
-- That no telling harks back to an earlier story or leaves its holder's things with someone else, that
-  a stranger's scenes agree on how and when they came, and that the last chapter doesn't say where
-  anyone sits. These tests look for likely words, so a clash in other words would get past them.
-- That all six endings can be reached.
+The proofs trust the browser to keep the save. They also take the story's facts as given, such as
+its years, who really played each part and which kinds are burdens. The ages that fit a story are a
+judgment, which `is_believable` sets down loosely.
 
-How the pictures look, and whether the writing suits each ending, have only been checked by eye.
+## Known limits
 
-## Choices where the brief was silent
+- The game has only been tried in Chromium, and Stet's pages are experimental.
+- Reading Felix's other year doesn't say which parts went back, and reading the first year again
+  doesn't return them.
+- Quick clicks on the year's button count as one long double click, so they change the year once.
+- On a touch screen, the answer bar can grow over the year's button when parts go back.
+- In a narrow window, a gift's button is below its telling, and moves when that's retold.
+- On a card, the rows close up after a gift, so clicking again can give a second part.
+- A choice can say "her last" when that sibling would get the part that you're asking for, and so
+  wouldn't vanish.
+- In dark forced colours, the chosen tab is hard to read.
+- On a phone, the notice that nothing can be saved covers both answers until you dismiss it.
+- Starting over or living the week again in an out-of-date tab can erase a week that it never
+  showed. If two tabs save at the same instant, one move may be lost.
+- A damaged save loses your endings, with no notice if only a field's name is damaged. The browser
+  keeps the old text, but the page can't bring it back.
+- If the site is rolled back to before Felix's year was smudged, a Felix of 1968 may be turned away
+  for good, without a word.
+- Two passages could still clash, in words that the tests don't look for.
 
-- You hold no parts, since you always held the camera. Mum and Dad hold none either.
-- The strangers ask for 3, 4, 5, 6, 7 and 8 of the 36 parts, so welcoming all six costs a sibling.
-- A tie between two burdens, or two lighter kinds, goes to the first in the list in "How it works".
-- Someone counts as alive in the year of their birth and of their death. Iris died in 1989 and can
-  have no later part, but if you welcome her she comes to the reunion anyway.
-- Earlier gifts may leave too little room to welcome a stranger. A story has room if they're trying
-  on one of its parts, or could be given one. When fewer stories have room than they ask for parts,
-  the bar says so all morning, in place of its count and its hint. Parts can still be tried on.
-- Thinking again reopens the morning with the parts that the stranger had when you answered, even
-  if you turned them away with too few. While a refusal stands they hold nothing, and going to bed
-  or starting over forgets the offer. A refusal that was saved without its offer reopens with no
-  parts, and an offer that's edited by hand keeps the same rules as any gift.
-- Only tonight's call is saved as a call, and if it's edited to break a rule, it's dropped whole.
-  Going to bed folds it into the list of who holds what, where an edit is treated as any gift's is.
-- Thinking again opens the morning on the photograph, as going to bed does. Any other tab that has
-  the game open scrolls there too, and keeps its focus. A reload keeps your place on the page.
-- The diary says that a call is possible only if some part can be asked for. Once the call is made,
-  no part has a button or says that it can't be spared.
-- The choices close if another tab changes the week. They open with the focus on Cancel, and making
-  a call takes the focus to its entry in the diary. Opening them isn't a move, so a tab that's out
-  of date shows its old choices, and catches up when one is chosen.
-- A choice is marked as a sibling's last when it's the only part that they hold now, even if the
-  part that you're asking for would go to them.
-- If Felix is trying on a part that doesn't suit the year that you turn to, it goes back to its
-  sibling, since nobody may hold a part at the wrong age. The diary says that it will. He
-  keeps the rest, and reading the first year again doesn't give him back what he lost.
-- A save with no year opens with 1963, and so does one that's edited to have 1968 before Monday. If
-  the year is edited later in the week, the gifts that no longer suit Felix are dropped.
-- A save with any value that can't be read is set aside whole, endings and all. A field whose name
-  the page doesn't know is skipped without a word, since a later version may have added it.
+## Working on it
 
-## The code
+    stet test           # needs Chromium for some tests
+    stet test --scripts # also runs test/, which needs Python 3.10 or later
+    stet prove
+    stet release        # writes the site to site/dist
 
 In site/src, rules/ has the rules and their claims, words/ has the writing, art/ draws the SVG, and
-views/ has the HTML. game.stet holds the state, and model.tests says what the page should show of a
-person or a call. rules/plays.tests has a way to each ending, if you want it spoiled. The scripts in
-test/ drive Chromium themselves, to try browser settings that Stet's test tabs don't have.
+views/ has the HTML. A button calls presses.stet, which changes the state in game.stet and then has
+steering.stet move the focus and the scroll. Each view has its own style sheet. In site/, bars.css
+leaves room for the pinned bars, and monday.css holds the year's button still.
+
+A file's tests are beside it, and site/src/tests has a file for each subject that spans several
+views. They share the steps in steps.tests, the plain model in model.tests and the weeks in
+rules/plays.tests, which has a way to each ending if you want it spoiled. The scripts in test/ drive
+Chromium themselves, to try font sizes and forced colours.
 
 The page uses Stet's look, tabs, dialogs, tooltips and icons. It leaves out these parts:
 
-- extra/undo, since an answer is meant to be final once you've slept, and until then a gift, an
+- extra/undo isn't used, since an answer is final once you've slept, and until then a gift, an
   answer and a call each have their own button to take them back.
-- extra/sortable, since parts have no order to choose, and each has only one place to go at a time.
-- extra/data_table, since a card's parts and a call's choices are short lists with nothing to sort
-  or filter.
-- widgets/menus, since a call's choices need a sentence above them and a Cancel button, which a
+- extra/sortable isn't used, since parts have no order to choose, and only one place to go.
+- extra/data_table isn't used, since the lists are short, with nothing to sort or filter.
+- widgets/menus isn't used, since a call's choices need a sentence and a Cancel button, which a
   dialog has room for on a phone.
-- extra/zoomable, since the pictures have no detail to zoom in on.
-- widgets/toasts, since what a gift does has to stay in view until you answer.
+- extra/zoomable isn't used, since the pictures have no detail to zoom in on.
+- widgets/toasts isn't used, since what a gift does has to stay in view until you answer.
